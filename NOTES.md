@@ -1,0 +1,23 @@
+# Notes
+
+## Open questions about the spec
+- **What if a delay spills past the end of the week?** With Thursday and Friday off, Friday's
+  round reaches Monday. The spec carries a delay "through the rest of the week", so the new week
+  starts afresh: Monday's rounds stay on Monday, and share the day with Friday's. Pushing Monday's
+  back too would never end in a town with no spare day.
+- **Does a holiday delay a week in which no round falls on it?** We say yes, if crews would have
+  worked that day. Residents can then learn one rule, and adding a round never changes another.
+- **When does a delay "run into" the next pickup?** We say when it reaches that pickup's usual day,
+  even if that one is delayed too. That errs toward asking the clerk.
+- **What may the clerk choose?** To combine the pickup with the next one, or to move it to another
+  day. Skipping it isn't offered, since no pickup may vanish.
+
+## Rules that must always hold
+1. No pickup vanishes or appears twice, even if holidays fall back to back or a delay crosses into
+   January.
+2. Nobody is told to put their bins out on a holiday, or on a day when crews don't work.
+3. A holiday pushes its own day, and each later day of that week, back by one working day. Nothing
+   else moves a pickup, unless the clerk says so.
+4. A delay never changes a round's rhythm, so recycling weeks never flip.
+5. If a delay would run into the round's next pickup, the clerk chooses, and the program never does.
+6. No calendar is printed from month grids whose dates or weekdays skip or repeat.
