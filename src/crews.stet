@@ -1,0 +1,101 @@
+// When the crews work, and how holidays delay them.
+import ./days { Day, Weekday, on_or_before, weekday_of }
+
+pub data Crews {
+  workdays: Set<Weekday>,  // These include any spare day that's only used to catch up.
+  holidays: Map<Day, Text>,
+  week_start: Weekday,
+}
+
+// Whether crews can work on this day when it isn't a holiday.
+pub fn Crews.is_workday(self, day: Day) -> Bool { @workdays.has(weekday_of(day)) }
+
+pub fn Crews.is_open(self, day: Day) -> Bool {
+  claim result == (@workdays.has(weekday_of(day)) and not @holidays.has(day))
+
+  @is_workday(day) and not @holidays.has(day)
+}
+
+// Whether a holiday takes this day away from the crews.
+fn Crews.is_lost(self, day: Day) -> Bool { @is_workday(day) and @holidays.has(day) }
+
+pub fn Crews.start_of_week(self, day: Day) -> Day { on_or_before(day, @week_start) }
+
+pub spec fn Crews.workdays_in(self, from: Day, to: Day) -> Int {
+  decreases to - from
+
+  if to <= from { 0 } else { @workdays_in(from, to - 1) + Int(@is_workday(to - 1)) }
+}
+
+pub spec fn Crews.open_days_in(self, from: Day, to: Day) -> Int {
+  decreases to - from
+
+  if to <= from { 0 } else { @open_days_in(from, to - 1) + Int(@is_open(to - 1)) }
+}
+
+// Returns the day on which the crews reach the work that's due on `due`, or none if they don't
+// reach it before `limit`.
+pub fn Crews.catch_up_day(self, due: Day, limit: Day) -> Day? {
+  require due <= limit
+
+  // The work of a week's nth workday is done on the nth open day, counting from the week's start.
+  spec start = @start_of_week(due)
+  claim match result {
+    some(day) => @open_days_in(start, day) == @workdays_in(start, due)
+    none => @open_days_in(start, limit) <= @workdays_in(start, due)
+  }
+
+  // Nobody is collected early, or on a day off.
+  claim if result is some(day) { due <= day < limit and @is_open(day) }
+
+  // Only a holiday in the same week, on or before the day, can delay it.
+  claim if due < limit and @is_open(due) and every day in start..due { not @holidays.has(day) } {
+    result == due
+  }
+
+  var days_behind = 0
+  for day in @start_of_week(due)..due {
+    invariant 0 <= days_behind == @workdays_in(start, day) - @open_days_in(start, day)
+    invariant days_behind == 0 or any earlier in start..day { @holidays.has(earlier) }
+
+    if @is_lost(day) { days_behind += 1 }
+  }
+
+  for day in due..limit {
+    invariant 0 <= days_behind == @workdays_in(start, due) - @open_days_in(start, day)
+
+    if not @is_open(day) { continue }
+    if days_behind == 0 { return day }
+    days_behind -= 1
+  }
+
+  none
+}
+
+// A week's rounds keep their order, so a crew never has two of that week's days to do at once.
+pub proof fn week_keeps_its_order(crews: Crews, earlier: Day, later: Day, limit: Day) {
+  require crews.start_of_week(later) <= earlier < later <= limit, crews.is_workday(earlier)
+
+  claim if crews.catch_up_day(later, limit) is some(second) {
+    crews.catch_up_day(earlier, limit) is some(first) and first < second
+  }
+
+  spec start = crews.start_of_week(later)
+  counts_grow(crews, start, earlier + 1, later)
+  if crews.catch_up_day(later, limit) is some(second) {
+    counts_grow(crews, start, second, crews.catch_up_day(earlier, limit) else limit)
+  }
+}
+
+proof fn counts_grow(crews: Crews, from: Day, middle: Day, to: Day) {
+  decreases to - middle
+  claim if middle <= to {
+    crews.workdays_in(from, middle) <= crews.workdays_in(from, to)
+  }
+
+  claim if middle <= to {
+    crews.open_days_in(from, middle) <= crews.open_days_in(from, to)
+  }
+
+  if middle < to { counts_grow(crews, from, middle, to - 1) }
+}
