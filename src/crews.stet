@@ -8,10 +8,22 @@ pub data Crews {
 }
 
 // Whether crews can work on this day when it isn't a holiday.
-pub fn Crews.is_workday(self, day: Day) -> Bool { @workdays.has(weekday_of(day)) }
+pub spec fn Crews.work_on(self, day: Day) -> Bool {
+  @workdays.has(Weekday.all[(day + 3).floor_mod(7)])
+}
+
+pub spec fn Crews.can_collect_on(self, day: Day) -> Bool {
+  @work_on(day) and not @holidays.has(day)
+}
+
+pub fn Crews.is_workday(self, day: Day) -> Bool {
+  claim result == @work_on(day)
+
+  @workdays.has(weekday_of(day))
+}
 
 pub fn Crews.is_open(self, day: Day) -> Bool {
-  claim result == (@workdays.has(weekday_of(day)) and not @holidays.has(day))
+  claim result == @can_collect_on(day)
 
   @is_workday(day) and not @holidays.has(day)
 }
@@ -19,18 +31,33 @@ pub fn Crews.is_open(self, day: Day) -> Bool {
 // Whether a holiday takes this day away from the crews.
 fn Crews.is_lost(self, day: Day) -> Bool { @is_workday(day) and @holidays.has(day) }
 
-pub fn Crews.start_of_week(self, day: Day) -> Day { on_or_before(day, @week_start) }
+fn Crews.start_of_week(self, day: Day) -> Day { on_or_before(day, @week_start) }
 
 pub spec fn Crews.workdays_in(self, from: Day, to: Day) -> Int {
   decreases to - from
 
-  if to <= from { 0 } else { @workdays_in(from, to - 1) + Int(@is_workday(to - 1)) }
+  if to <= from { 0 } else { @workdays_in(from, to - 1) + Int(@work_on(to - 1)) }
 }
 
 pub spec fn Crews.open_days_in(self, from: Day, to: Day) -> Int {
   decreases to - from
 
-  if to <= from { 0 } else { @open_days_in(from, to - 1) + Int(@is_open(to - 1)) }
+  if to <= from { 0 } else { @open_days_in(from, to - 1) + Int(@can_collect_on(to - 1)) }
+}
+
+pub spec fn Crews.first_of_week(self, day: Day) -> Day {
+  day - (day + 3 - Int(@week_start)).floor_mod(7)
+}
+
+// The work of a week's nth workday is done on the nth open day, counting from the week's start.
+pub spec fn Crews.reach_on(self, due: Day, day: Day) -> Bool {
+  start = @first_of_week(due)
+  @can_collect_on(day) and @open_days_in(start, day) == @workdays_in(start, due)
+}
+
+pub spec fn Crews.reach_before(self, due: Day, limit: Day) -> Bool {
+  start = @first_of_week(due)
+  @open_days_in(start, limit) > @workdays_in(start, due)
 }
 
 // Returns the day on which the crews reach the work that's due on `due`, or none if they don't
@@ -38,18 +65,17 @@ pub spec fn Crews.open_days_in(self, from: Day, to: Day) -> Int {
 pub fn Crews.catch_up_day(self, due: Day, limit: Day) -> Day? {
   require due <= limit
 
-  // The work of a week's nth workday is done on the nth open day, counting from the week's start.
-  spec start = @start_of_week(due)
-  claim match result {
-    some(day) => @open_days_in(start, day) == @workdays_in(start, due)
-    none => @open_days_in(start, limit) <= @workdays_in(start, due)
-  }
+  claim (result is not none) == @reach_before(due, limit)
+  claim if result is some(day) { @reach_on(due, day) }
 
   // Nobody is collected early, or on a day off.
-  claim if result is some(day) { due <= day < limit and @is_open(day) }
+  claim if result is some(day) { due <= day < limit and @can_collect_on(day) }
 
   // Only a holiday in the same week, on or before the day, can delay it.
-  claim if due < limit and @is_open(due) and every day in start..due { not @holidays.has(day) } {
+  spec start = @first_of_week(due)
+  claim if due < limit
+      and @can_collect_on(due)
+      and every day in start..due { not @holidays.has(day) } {
     result == due
   }
 
@@ -65,6 +91,7 @@ pub fn Crews.catch_up_day(self, due: Day, limit: Day) -> Day? {
     invariant 0 <= days_behind == @workdays_in(start, due) - @open_days_in(start, day)
 
     if not @is_open(day) { continue }
+    proof counts_grow(self, start, day + 1, limit)
     if days_behind == 0 { return day }
     days_behind -= 1
   }
@@ -74,13 +101,13 @@ pub fn Crews.catch_up_day(self, due: Day, limit: Day) -> Day? {
 
 // A week's rounds keep their order, so a crew never has two of that week's days to do at once.
 pub proof fn week_keeps_its_order(crews: Crews, earlier: Day, later: Day, limit: Day) {
-  require crews.start_of_week(later) <= earlier < later <= limit, crews.is_workday(earlier)
+  require crews.first_of_week(later) <= earlier < later <= limit, crews.work_on(earlier)
 
   claim if crews.catch_up_day(later, limit) is some(second) {
     crews.catch_up_day(earlier, limit) is some(first) and first < second
   }
 
-  spec start = crews.start_of_week(later)
+  spec start = crews.first_of_week(later)
   counts_grow(crews, start, earlier + 1, later)
   if crews.catch_up_day(later, limit) is some(second) {
     counts_grow(crews, start, second, crews.catch_up_day(earlier, limit) else limit)

@@ -2,6 +2,7 @@
 import time
 import ./crews { Crews }
 import ./days { Day, Weekday }
+import ./rounds { Round }
 
 pub fn on(date: Str) -> Day {
   (time.Date.parse(date) else panic("that's a date")).day_number()
@@ -14,4 +15,17 @@ pub fn crews_off(holidays: [Str]) -> Crews {
     holidays: Map.of(holidays, date => (on(date), "Holiday")),
     week_start: :monday,
   }
+}
+
+// The same crews, with every day from `first` to `last` off.
+pub fn crews_closed(first: Str, last: Str) -> Crews {
+  var crews = crews_off([])
+  for day in on(first)..=on(last) { crews.holidays[day] = "Shutdown" }
+  crews
+}
+
+pub fn weekly(date: Str) -> Round { Round { name: "Trash", rhythm: :weekly, anchor: on(date) } }
+
+pub fn alternating(date: Str) -> Round {
+  Round { name: "Recycling", rhythm: :alternate_weeks, anchor: on(date) }
 }

@@ -1,0 +1,71 @@
+// A recurring round, and what becomes of each of its pickups. A pickup is known by the day on which
+// it's due, which comes from the round's rhythm alone. So no delay can shift the ones after it.
+import ./crews { Crews }
+import ./days { Day }
+
+pub type Rhythm = weekly | alternate_weeks
+
+// The clerk's answer for a pickup whose delay would run into the next one.
+pub type Choice = combine | move(Day)
+
+pub data Round {
+  name: Text,
+  rhythm: Rhythm,
+  anchor: Day,  // Any one day on which it's due. The rhythm runs both ways from there.
+  choices: Map<Day, Choice> = Map(),  // by the day that the pickup is due
+}
+
+pub type Fate =
+  | by_rule(Day)  // It's on its usual day, or as late as the holidays make it.
+  | moved(Day)
+  | combined
+  | undecided
+
+// The number of days from one pickup to the next.
+pub table period_of(rhythm: Rhythm) -> Int {
+  :weekly          => 7
+  :alternate_weeks => 14
+}
+
+pub fn Round.period(self) -> Int { period_of(@rhythm) }
+
+pub spec fn Round.is_due(self, day: Day) -> Bool {
+  match @rhythm {
+    :weekly => (day - @anchor).floor_mod(7) == 0
+    :alternate_weeks => (day - @anchor).floor_mod(14) == 0
+  }
+}
+
+// Returns the last day on which the round is due that isn't after `day`.
+pub fn Round.latest_due(self, day: Day) -> Day {
+  claim @is_due(result) and day - @period() < result <= day
+
+  day - (day - @anchor).floor_mod(@period())
+}
+
+// Whether holidays would delay this pickup until the next one is due, or later.
+pub spec fn Round.clashes(self, crews: Crews, due: Day) -> Bool {
+  not crews.reach_before(due, due + @period())
+}
+
+pub spec fn Round.has_fate(self, crews: Crews, due: Day, fate: Fate) -> Bool {
+  clashes = @clashes(crews, due)
+  match fate {
+    :by_rule(day) => not clashes and crews.reach_on(due, day) and due <= day < due + @period()
+    :moved(day) => clashes and @choices.get(due) is some(:move(chosen)) and chosen == day
+    :combined => clashes and @choices.get(due) is some(:combine)
+    :undecided => clashes and not @choices.has(due)
+  }
+}
+
+pub fn Round.fate(self, crews: Crews, due: Day) -> Fate {
+  claim @has_fate(crews, due, result)
+
+  if crews.catch_up_day(due, due + @period()) is some(day) { return :by_rule(day) }
+
+  match @choices.get(due) {
+    some(:move(day)) => :moved(day)
+    some(:combine) => :combined
+    none => :undecided
+  }
+}
