@@ -4,6 +4,9 @@ import time
 // A count of days from Thursday, January 1, 1970.
 pub type Day = Int
 
+// Python has no year 0, and a delay in December needs the year after it to have dates.
+pub type YearNumber = Int where 1 <= it <= 9998, "has to be from 1 to 9998"
+
 // The cases are in the order that Python numbers them.
 pub table Weekday | title: Str {
   monday          | "Monday"
@@ -13,6 +16,19 @@ pub table Weekday | title: Str {
   friday          | "Friday"
   saturday        | "Saturday"
   sunday          | "Sunday"
+}
+
+pub fn Weekday.short(self) -> Str { @title[..3] }
+
+// Reads a name such as Monday or mon.
+pub fn Weekday.parse(word: Str) -> Weekday? {
+  for weekday in Weekday.all {
+    if word.equals_no_case_ascii(weekday.title) or word.equals_no_case_ascii(weekday.short()) {
+      return weekday
+    }
+  }
+
+  none
 }
 
 pub fn weekday_of(day: Day) -> Weekday {

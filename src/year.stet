@@ -1,12 +1,9 @@
 // A year of month grids. Nothing can be proved about the Python that makes them, so they're checked
 // here, and the claims say that no Year can skip the check.
 import time
-import ./days { Day, Weekday, on_or_before, weekday_of }
+import ./days { Day, Weekday, YearNumber, on_or_before, weekday_of }
 import ./grids { Grid, Grids }
 import ./plan { Span }
-
-// Python has no year 0, and a delay in December needs the year after it to have dates.
-pub type YearNumber = Int where 1 <= it <= 9998, "has to be from 1 to 9998"
 
 pub data Month { grid: Grid, first: Day, length: Int }
 

@@ -1,0 +1,98 @@
+// Reads one line of the clerk's schedule. README.md describes the format.
+import time
+import unicode
+import ./days { Day, Weekday, YearNumber, on_or_before, weekday_of }
+import ./rounds { Choice, Round }
+
+pub type Line =
+  | blank
+  | town(Text)
+  | crews_work(Set<Weekday>)
+  | week_starts(Weekday)
+  | round(Round)
+  | holiday(day: Day, name: Text)
+  | choice(round: Text, due: Day, choice: Choice)
+
+pub data BadLine { message: Text }
+
+pub fn parse(raw: Str) -> Line {
+  spaced = raw.replace("\t", " ")
+  line = unicode.trim(spaced)
+  if line.is_empty() or line.starts_with("#") { return :blank }
+  if line.chars.any(char => char.is_unsafe_to_print()) {
+    fail BadLine { message: "the line has a control character in it" }
+  }
+
+  (head, some(rest)) = line.cut(':') else fail unknown_line()
+  value = unicode.trim(rest)
+  (keyword, subject) = head.cut(' ')
+  label = head.lower_ascii()
+  match label.words().list() {
+    ["town"] => :town(parse_name(value, "town"))
+    ["crews", "work"] => :crews_work(parse_workdays(value))
+    ["week", "starts"] => :week_starts(parse_weekday(value))
+    ["holiday", date] => :holiday(parse_day(date), parse_name(value, "holiday"))
+    ["holiday", ..] => fail expected("holiday 2027-01-01: New Year's Day")
+    ["round", ..] => :round(parse_round(parse_name(subject else "", "round"), value))
+    ["combine", ..] => :choice(parse_name(subject else "", "round"), parse_day(value), :combine)
+    ["move", ..] => {
+      [due, "to", day] =
+        value.words().list() else fail expected("move NAME: 2027-12-27 to 2027-12-24")
+      :choice(parse_name(subject else "", "round"), parse_day(due), :move(parse_day(day)))
+    }
+    else => fail unknown_line()
+  }
+}
+
+fn unknown_line() -> BadLine {
+  expected(
+    "town:, crews work:, week starts:, round NAME:, holiday DATE:, combine NAME: or move NAME:"
+  )
+}
+
+fn expected(form: Str) -> BadLine { BadLine { message: "expected {form}" } }
+
+fn parse_name(text: Str, owner: Str) -> Text {
+  name = unicode.trim(text)
+  if name.is_empty() { fail BadLine { message: "the {owner} needs a name" } }
+  name
+}
+
+fn parse_day(word: Str) -> Day {
+  date = time.Date.parse(word) else fail expected("a real date such as 2027-01-31, not \"{word}\"")
+  if YearNumber.of(date.year) is none { fail expected("a year from 1 to 9998, not {date.year}") }
+  date.day_number()
+}
+
+fn parse_weekday(word: Str) -> Weekday {
+  Weekday.parse(word) else fail expected("a weekday such as Monday or Mon, not \"{word}\"")
+}
+
+fn parse_workdays(text: Str) -> Set<Weekday> {
+  var workdays = Set<Weekday>()
+  spaced = text.replace(",", " ")
+  for word in spaced.words() {
+    if not workdays.add(parse_weekday(word)) { fail BadLine { message: "{word} is listed twice" } }
+  }
+
+  if workdays.is_empty() { fail expected("crews work: Mon Tue Wed Thu Fri Sat") }
+  workdays
+}
+
+fn parse_round(name: Str, rule: Str) -> Round {
+  lowered = rule.lower_ascii()
+  match lowered.words().list() {
+    ["every", word] => Round { name, rhythm: :weekly, anchor: on_or_before(0, parse_weekday(word)) }
+    ["every", "other", word, "including", date] => {
+      // Naming both catches a slip in the date, which would move the round for the whole year.
+      weekday = parse_weekday(word)
+      anchor = parse_day(date)
+      if weekday_of(anchor) != weekday {
+        fail BadLine { message: "{date} is a {weekday_of(anchor).title}, not a {weekday.title}" }
+      }
+
+      Round { name, rhythm: :alternate_weeks, anchor }
+    }
+    else => fail expected("\"every Monday\" or \"every other Monday including 2027-01-04\"")
+  }
+}

@@ -1,0 +1,47 @@
+import ./samples { alternating, on }
+
+test "each kind of line" {
+  expect parse(" \t") == :blank and parse("  # holiday 2027-01-01: Off") == :blank
+  expect parse("Town:\tSt. Émile ") == :town("St. Émile")
+  expect parse("crews work: mon, Tuesday SAT")
+    == :crews_work(Set.of([Weekday.monday, :tuesday, :saturday]))
+  expect parse("week starts: Sunday") == :week_starts(:sunday)
+  expect parse("holiday 2027-11-02: Vote: town") == :holiday(on("2027-11-02"), "Vote: town")
+  expect parse("round Recycling: every other Mon including 2027-01-04")
+    == :round(alternating("2027-01-04"))
+  expect parse("combine Route #3: 2027-12-27") == :choice("Route #3", on("2027-12-27"), :combine)
+  expect parse("move Trash: 2027-12-27 to 2027-12-24")
+    == :choice("Trash", on("2027-12-27"), :move(on("2027-12-24")))
+}
+
+test "a weekly round falls on its weekday" {
+  weekday = each(Weekday.all)
+  expect parse("round Trash: every {weekday.title}") is :round(round)
+    and round.rhythm == :weekly
+    and weekday_of(round.anchor) == weekday
+}
+
+test "a mistake is explained" {
+  (line, message) = each(
+    ("Monday", unknown_line().message),
+    ("rounds: every Monday", unknown_line().message),
+    ("town:", "the town needs a name"),
+    ("town: \x1b[2J", "the line has a control character in it"),
+    ("crews work:", "expected crews work: Mon Tue Wed Thu Fri Sat"),
+    ("crews work: Mon Tue Tue", "Tue is listed twice"),
+    ("crews work: Mon-Fri", `expected a weekday such as Monday or Mon, not "Mon-Fri"`),
+    ("holiday: Christmas", "expected holiday 2027-01-01: New Year's Day"),
+    ("holiday 2027-02-29: Leap", `expected a real date such as 2027-01-31, not "2027-02-29"`),
+    ("holiday 9999-12-31: Last", "expected a year from 1 to 9998, not 9999"),
+    ("holiday 2027-01-01:", "the holiday needs a name"),
+    ("round: every Monday", "the round needs a name"),
+    (
+      "round A: every other Monday",
+      `expected "every Monday" or "every other Monday including 2027-01-04"`,
+    ),
+    ("round A: every other Monday including 2027-01-05", "2027-01-05 is a Tuesday, not a Monday"),
+    ("move A: 2027-01-04", "expected move NAME: 2027-12-27 to 2027-12-24"),
+  )
+
+  expect parse(line) fails BadLine { message }
+}
