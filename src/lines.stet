@@ -25,7 +25,7 @@ pub fn parse(raw: Str) -> Line {
 
   (head, some(rest)) = line.cut(':') else fail unknown_line()
   value = unicode.trim(rest)
-  (keyword, subject) = head.cut(' ')
+  (_, subject) = head.cut(' ')
   label = head.lower_ascii()
   match label.words().list() {
     ["town"] => :town(parse_name(value, "town"))

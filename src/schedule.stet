@@ -1,0 +1,107 @@
+// The clerk's schedule: its lines, in any order, put together and checked against one another.
+import unicode
+import ./crews { Crews }
+import ./days { Day, Weekday, date_of, weekday_of }
+import ./lines
+import ./rounds { Choice, Round }
+
+pub data Schedule { town: Text?, crews: Crews, rounds: List<Round> }
+
+// The line number is none if the mistake is a line that's missing.
+pub data Mistake { line_number: Int?, message: Text }
+
+data ChoiceLine { line_number: Int, round: Text, due: Day, choice: Choice }
+
+pub fn Schedule.parse(text: Str) -> Schedule {
+  var town: Text? = none, rounds = List<Round>(), choices = List<ChoiceLine>()
+  var crews = Crews { workdays: Set(), holidays: Map(), week_start: :monday }
+  var line_numbers = Map<Subject, Int>()
+  for at, raw in text.trim_prefix("\u{feff}").lines() {
+    line_number = at + 1
+    line = lines.parse(raw) catch e { fail Mistake { line_number, message: e.message } }
+    subject = subject_of(line) else continue
+    if line_numbers.get(subject) is some(earlier) {
+      fail Mistake { line_number, message: "line {earlier} already gives {subject.description()}" }
+    }
+
+    line_numbers[subject] = line_number
+    match line {
+      :blank => {}
+      :town(name) => town = name
+      :crews_work(workdays) => crews.workdays = workdays
+      :week_starts(weekday) => crews.week_start = weekday
+      :round(round) => rounds.push(round)
+      :holiday(day, name) => crews.holidays[day] = name
+      :choice(round, due, choice) => choices.push(ChoiceLine { line_number, round, due, choice })
+    }
+  }
+
+  if crews.workdays.is_empty() { fail missing("crews work: Mon Tue Wed Thu Fri Sat") }
+  if rounds.is_empty() { fail missing("round Trash: every Monday") }
+
+  var positions = Map<Text, Int>()
+  for at, round in rounds {
+    key = unicode.name_key(round.name)
+    positions[key] = at
+    if not crews.is_workday(round.anchor) {
+      fail Mistake {
+        line_number: line_numbers.get(:round(key)),
+        message: "crews don't work on {weekday_of(round.anchor).title}s",
+      }
+    }
+  }
+
+  for line in choices {
+    at = positions.get(unicode.name_key(line.round))
+      else fail line.mistake("there's no round named {line.round}")
+    line.check(crews, rounds[at])
+    rounds[at].choices[line.due] = line.choice
+  }
+
+  Schedule { town, crews, rounds }
+}
+
+// What a line gives. No two lines may give the same thing, since one of them would be ignored.
+type Subject = town | crews_work | week_starts | round(Text) | holiday(Day) | choice(Text, Day)
+
+fn subject_of(line: lines.Line) -> Subject? {
+  match line {
+    :blank => none
+    :town(_) => :town
+    :crews_work(_) => :crews_work
+    :week_starts(_) => :week_starts
+    :round(round) => :round(unicode.name_key(round.name))
+    :holiday(day, _) => :holiday(day)
+    :choice(round, due, _) => :choice(unicode.name_key(round), due)
+  }
+}
+
+fn Subject.description(self) -> Str {
+  match self {
+    :town => "the town"
+    :crews_work => "the days that crews work"
+    :week_starts => "the start of the week"
+    :round(_) => "a round with this name"
+    :holiday(_) => "a holiday on this date"
+    :choice(_, _) => "a choice for this pickup"
+  }
+}
+
+fn missing(example: Str) -> Mistake {
+  Mistake { line_number: none, message: "the schedule needs a line such as \"{example}\"" }
+}
+
+// A choice that settles no clash is refused, or the clerk would think that it had been followed.
+fn ChoiceLine.check(self, crews: Crews, round: Round) {
+  if round.latest_due(@due) != @due {
+    fail @mistake("{round.name} has no pickup that's due on {date_of(@due)}")
+  }
+
+  if round.fate(crews, @due) is :by_rule(_) {
+    fail @mistake("this pickup doesn't run into the next one, so there's nothing to choose")
+  }
+}
+
+fn ChoiceLine.mistake(self, message: Str) -> Mistake {
+  Mistake { line_number: @line_number, message }
+}

@@ -1,0 +1,64 @@
+import ./samples { alternating, crews_off, on }
+
+// Crews work on one day, so the holiday makes the pickup run into the next.
+const one_clash = """
+  crews work: Mon
+  round Trash: every Monday
+  holiday 2027-01-18: Off
+  """
+
+test "a schedule from Notepad, with its lines in any order" {
+  text = "\u{feff}round Recycling: every other Monday including 2027-01-04\r\n\r\n"
+    + "holiday 2027-01-18: Holiday\r\ncrews work: Mon Tue Wed Thu Fri Sat\r\ntown: Elm"
+  expect Schedule.parse(text) == Schedule {
+    town: "Elm",
+    crews: crews_off(["2027-01-18"]),
+    rounds: [alternating("2027-01-04")],
+  }
+}
+
+test "a choice finds its round, however the name is capitalized" {
+  schedule = Schedule.parse("combine TRASH: 2027-01-18\n{one_clash}")
+  expect schedule.rounds[0].choices.get(on("2027-01-18")) == :combine
+}
+
+test "a line that doesn't fit with the others is refused" {
+  (line, message) = each(
+    ("holiday 2027-01-19:", "the holiday needs a name"),
+    ("crews work: Tue", "line 1 already gives the days that crews work"),
+    ("round trash: every Monday", "line 2 already gives a round with this name"),
+    ("holiday 2027-01-18: Also off", "line 3 already gives a holiday on this date"),
+    ("round Glass: every Sunday", "crews don't work on Sundays"),
+    ("combine Glass: 2027-01-18", "there's no round named Glass"),
+    ("combine Trash: 2027-01-19", "Trash has no pickup that's due on 2027-01-19"),
+    (
+      "combine Trash: 2027-01-25",
+      "this pickup doesn't run into the next one, so there's nothing to choose",
+    ),
+  )
+
+  expect Schedule.parse("{one_clash}\n{line}") fails Mistake { line_number: 4, message }
+}
+
+test "a pickup can't have two choices" {
+  expect Schedule.parse(
+    "{one_clash}\ncombine Trash: 2027-01-18\nmove Trash: 2027-01-18 to 2027-01-11"
+  ) fails Mistake { line_number: 5, message: "line 4 already gives a choice for this pickup" }
+}
+
+test "a schedule needs workdays and a round" {
+  expect Schedule.parse("round A: every Mon") fails missing("crews work: Mon Tue Wed Thu Fri Sat")
+  expect Schedule.parse("crews work: Mon") fails missing("round Trash: every Monday")
+}
+
+test "damaged input is read or refused, and never crashes" (position: u16, new_byte: u8?) {
+  var bytes = concat([
+    one_clash,
+    "\ntown: É\nweek starts: Sun\nround B: every other Mon including 2027-01-04",
+    "\nmove Trash: 2027-01-18 to 2027-01-11",
+  ])
+
+  at = Int(position) % bytes.size
+  if new_byte is some(byte) { bytes[at] = byte } else { bytes.truncate(at) }
+  _ = Schedule.parse(bytes.utf8_lossy()) catch e { expect not e.message.is_empty() }
+}
