@@ -99,6 +99,17 @@ pub fn Crews.catch_up_day(self, due: Day, limit: Day) -> Day? {
   none
 }
 
+// Names the holidays that hold up the work that's due on `due` until `until`, as in "A, B and C".
+pub fn Crews.cause_of_delay(self, due: Day, until: Day) -> Text {
+  var names = List<Text>()
+  for day in @start_of_week(due)..until {
+    if @is_lost(day) and @holidays.get(day) is some(name) { names.push_unique(name) }
+  }
+
+  last = names.pop() else panic("only a holiday delays a pickup")
+  if names.is_empty() { last } else { "{names.join(", ")} and {last}" }
+}
+
 // A week's rounds keep their order, so a crew never has two of that week's days to do at once.
 pub proof fn week_keeps_its_order(crews: Crews, earlier: Day, later: Day, limit: Day) {
   require crews.first_of_week(later) <= earlier < later <= limit, crews.work_on(earlier)

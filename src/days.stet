@@ -46,6 +46,15 @@ pub fn on_or_before(day: Day, weekday: Weekday) -> Day {
 
 pub fn date_of(day: Day) -> time.Date { time.Date.from_day_number(day) }
 
+// Such as Mon Jan 18.
+pub fn short_date(day: Day) -> Text {
+  date = date_of(day)
+  "{weekday_of(day).short()} {time.month_names[date.month - 1][..3]} {date.day}"
+}
+
+// Such as Mon Jan 18, 2027.
+pub fn full_date(day: Day) -> Text { "{short_date(day)}, {date_of(day).year}" }
+
 test "weekdays agree with the standard library's" (date: time.Date) {
   expect Int(weekday_of(date.day_number())) + 1 == date.weekday()
 }

@@ -1,7 +1,5 @@
 import ./days { date_of }
-import ./samples { alternating, crews_closed, crews_off, on, weekly }
-
-fn span(first: Str, last: Str) -> Span { Span { first: on(first), last: on(last) } }
+import ./samples { alternating, crews_closed, crews_off, on, span, weekly }
 
 fn trip(first_due: Str, due: Str, day: Str) -> Trip {
   Trip { first_due: on(first_due), due: on(due), day: on(day) }

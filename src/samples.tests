@@ -2,6 +2,7 @@
 import time
 import ./crews { Crews }
 import ./days { Day, Weekday }
+import ./plan { Span }
 import ./rounds { Round }
 
 pub fn on(date: Str) -> Day {
@@ -29,3 +30,5 @@ pub fn weekly(date: Str) -> Round { Round { name: "Trash", rhythm: :weekly, anch
 pub fn alternating(date: Str) -> Round {
   Round { name: "Recycling", rhythm: :alternate_weeks, anchor: on(date) }
 }
+
+pub fn span(first: Str, last: Str) -> Span { Span { first: on(first), last: on(last) } }

@@ -1,0 +1,89 @@
+// What one round's calendar says, apart from how it's laid out.
+import ./crews { Crews }
+import ./days { Day, date_of, full_date, short_date, weekday_of }
+import ./plan { Span, Trip, trips_around }
+import ./rounds { Round }
+
+pub type Mark = plain | holiday | pickup | moved_pickup
+
+// The explanation for one pickup that isn't on its usual day.
+pub data Note { from: Text, to: Text, reason: Text }
+
+pub data Sheet {
+  name: Text,
+  summary: Text,
+  span: Span,
+  marks: List<Mark>,  // one for each day of the span
+  notes: List<Note>,
+}
+
+pub fn Sheet.of(crews: Crews, round: Round, span: Span) -> Sheet {
+  trips = trips_around(crews, round, span)
+  marks = marks_for(crews, trips, span)
+  often = match round.rhythm {
+    :weekly => "Every"
+    :alternate_weeks => "Every other"
+  }
+
+  count = trips.count(trip => span.has(trip.day)).with_noun("collection day", "collection days")
+  Sheet {
+    name: round.name,
+    summary: "{often} {weekday_of(round.anchor).title}, {count} in all",
+    span,
+    marks,
+    notes: trips.flat_map(trip => notes_for(crews, round, trip, span)),
+  }
+}
+
+pub fn Sheet.mark(self, day: Day) -> Mark { @marks[day - @span.first] }
+
+fn marks_for(crews: Crews, trips: [Trip], span: Span) -> List<Mark> {
+  // A day is marked for a pickup exactly when the crew comes.
+  claim result.size == span.last - span.first + 1
+  claim every at, mark in result {
+    (mark is :pickup | :moved_pickup) == any trip in trips { trip.day == span.first + at }
+  }
+
+  var marks = List<Mark>()
+  for day in span.first..span.last + 1 {
+    marks.push(match trips.first_where(trip => trip.day == day) {
+      some(trip) => if trip.due == day { :pickup } else { :moved_pickup }
+      none => if crews.holidays.has(day) { :holiday } else { :plain }
+    })
+  }
+
+  marks
+}
+
+// A pickup that crosses New Year is marked on one year's sheet, and explained on both.
+fn notes_for(crews: Crews, round: Round, trip: Trip, span: Span) -> List<Note> {
+  var notes = List<Note>()
+  for due in trip.first_due..=trip.due by round.period() {
+    is_usual = due == trip.due and due == trip.day
+    if is_usual or not (span.has(due) or span.has(trip.day)) { continue }
+
+    var reason = reason_for(crews, round, trip, due, span)
+    if not span.has(trip.day) {
+      reason += " It's marked on the {date_of(trip.day).year} calendar."
+    }
+
+    notes.push(Note { from: date_for(due, span), to: date_for(trip.day, span), reason })
+  }
+
+  notes
+}
+
+fn reason_for(crews: Crews, round: Round, trip: Trip, due: Day, span: Span) -> Text {
+  next_due = due + round.period()
+  match round.fate(crews, due) {
+    :by_rule(day) => "Delayed by {crews.cause_of_delay(due, day)}."
+    :moved(_) => "Moved by the office because of {crews.cause_of_delay(due, next_due)}."
+    :combined => "Combined with the {date_for(trip.due, span)} pickup because of "
+      + "{crews.cause_of_delay(due, next_due)}."
+    :undecided => panic("there are no trips until the clerk has chosen")
+  }
+}
+
+fn date_for(day: Day, span: Span) -> Text {
+  if span.has(day) { short_date(day) } else { full_date(day) }
+}
