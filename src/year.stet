@@ -2,7 +2,7 @@
 // here, and the claims say that no Year can skip the check.
 import time
 import ./days { Day, Weekday, YearNumber, on_or_before, weekday_of }
-import ./grids { Grid, Grids }
+import ./grids { Cell, Grid, Grids }
 import ./plan { Span }
 
 pub data Month { grid: Grid, first: Day, length: Int }
@@ -88,3 +88,10 @@ pub fn Year.span(self) -> Span {
   december = @months[11]
   Span { first: @months[0].first, last: december.first + december.length - 1 }
 }
+
+pub fn Month.title(self) -> Str { time.month_names[@grid.month - 1] }
+
+// Returns the day that one of this month's cells stands for, or none if it's blank.
+pub fn Month.day_in(self, cell: Cell) -> Day? { cell.day.map(date => @first + date - 1) }
+
+pub fn Month.columns(self) -> List<Weekday> { @grid.weeks[0].map(cell => cell.weekday) }
