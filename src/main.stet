@@ -3,9 +3,9 @@
 // Prints a year's calendar for each of a town's collection rounds, with holiday delays explained.
 import cli
 import io
-import system
 import time
 import ./days { YearNumber }
+import ./questions
 import ./schedule { Schedule }
 import ./sheet { Sheet }
 import ./text_layout
@@ -48,18 +48,30 @@ fn load_year(number: YearNumber, schedule: Schedule) -> Year {
   }
 }
 
-fn run(options: Options) {
-  schedule = read_schedule(options.schedule)
-  year = load_year(options.year, schedule)
-  var sheets = List<Sheet>()
+// Makes every round's sheet, or else asks all of the questions at once.
+fn make_sheets(schedule: Schedule, year: Year) -> List<Sheet> {
+  var sheets = List<Sheet>(), asked = List<Text>()
   for round in schedule.rounds {
-    sheet = Sheet.of(schedule.crews, round, year.span()) catch _ {
-      fail Failure { cause: :choice_needed, message: "two pickups of {round.name} run together" }
+    sheet = Sheet.of(schedule.crews, round, year.span()) catch problem {
+      asked.append(questions.ask_about(schedule.crews, round, problem))
+      continue
     }
 
     sheets.push(sheet)
   }
 
+  if not asked.is_empty() {
+    heading = "no calendars were printed, because you have a choice to make."
+    fail Failure { cause: :choice_needed, message: "{heading}\n\n{asked.join("\n\n")}" }
+  }
+
+  sheets
+}
+
+fn run(options: Options) {
+  schedule = read_schedule(options.schedule)
+  year = load_year(options.year, schedule)
+  sheets = make_sheets(schedule, year)
   output = text_layout.calendars(schedule.town, year, sheets)
   io.with_stdout(print => print(output)) catch e {
     fail Failure { cause: :breakdown, message: "the output is incomplete: {e.text()}" }
@@ -69,7 +81,8 @@ fn run(options: Options) {
 fn main() -> u8 {
   options = cli.read<Options>("pickups") catch e { return cli.report(e) }
   run(options) catch failure {
-    return io.report(failure.cause.exit_code, "pickups: {system.unquoted_line(failure.message)}")
+    io.print_error("pickups: {failure.message}")
+    return failure.cause.exit_code
   }
 
   0

@@ -1,5 +1,5 @@
 // These tests run the real main, with the real Python, on a simulated machine.
-import server/scenarios { CommandResult, run_command, start_command }
+import server/scenarios { CommandResult, run_command, start_command, write_file }
 import ./grids { Grids }
 
 const maple_falls: [u8] = embed "../examples/maple-falls.txt"
@@ -17,6 +17,66 @@ fn refusal(exit_code: u8, message: Str) -> CommandResult {
 test "the example town's calendars" with scenarios {
   with_schedule(maple_falls, () => {
     expect run_command("town 2027") == CommandResult { stdout: maple_falls_2027.utf8_lossy() }
+  })
+}
+
+const shutdown = """
+  crews work: Mon Tue Wed
+  round Trash: every Monday
+  round Paper: every other Monday including 2027-08-02
+  holiday 2027-08-02: the strike
+  holiday 2027-08-03: the strike
+  holiday 2027-08-04: the strike
+  """
+
+fn choice_needed(question: Str) -> CommandResult {
+  refusal(3, "no calendars were printed, because you have a choice to make.\n\n{question}")
+}
+
+test "the clerk is asked about a clash, and either answer settles it" with scenarios {
+  with_schedule(shutdown, () => {
+    expect run_command("town 2027") == choice_needed("""
+      Trash: the pickup due Mon Aug 2, 2027 would run into the next one.
+      That's due Mon Aug 9, 2027, and the delay is from the strike.
+      To collect both on one trip, add this line to the schedule:
+          combine Trash: 2027-08-02
+      Or to give it a trip of its own, add this one:
+          move Trash: 2027-08-02 to 2027-07-28
+      Any working day from 2027-07-27 to 2027-07-28 will do.
+      """)
+
+    write_file("town", "{shutdown}\n    combine Trash: 2027-08-02")
+    expect run_command("town 2027").stdout.contains("Mon Aug 2 -> Mon Aug 9: Combined with")
+    write_file("town", "{shutdown}\n    move Trash: 2027-08-02 to 2027-07-28")
+    expect run_command("town 2027").stdout.contains("Mon Aug 2 -> Wed Jul 28: Moved by the office")
+  })
+}
+
+test "every round's questions are asked at once, and a move needs a free day" with scenarios {
+  schedule = "crews work: Mon\nround A: every Mon\nround B: every Mon\nholiday 2027-08-02: Off"
+  with_schedule(schedule, () => {
+    result = run_command("town 2027")
+    expect result.exit_code == 3 and result.stdout == "" and not result.stderr.contains("move")
+    for name in ["A", "B"] {
+      expect result.stderr.contains("combine {name}: 2027-08-02\nNo working day is free")
+    }
+  })
+}
+
+test "a move that can't be followed is handed back to the clerk" with scenarios {
+  with_schedule("{shutdown}\nmove Trash: 2027-08-02 to 2027-08-03", () => {
+    expect run_command("town 2027") == choice_needed("""
+      Trash: the pickup due Mon Aug 2, 2027 can't be moved to Tue Aug 3, 2027.
+      Crews are off that day. Change its "move" line, or remove it to see the choices.
+      """)
+
+    write_file("town", "{shutdown}\nmove Trash: 2027-08-02 to 2027-08-10")
+    expect run_command("town 2027") == choice_needed("""
+      Trash: each pickup has to come before the next, but these wouldn't:
+        due Mon Aug 2, 2027, collected Tue Aug 10, 2027
+        due Mon Aug 9, 2027, collected Mon Aug 9, 2027
+      Change the "move" line, or remove it to see the choices.
+      """)
   })
 }
 

@@ -1,0 +1,68 @@
+// Asks the clerk what to do about a pickup whose delay would run into the next one.
+import ./crews { Crews }
+import ./days { Day, date_of, full_date }
+import ./plan { Problem }
+import ./rounds { Round }
+
+// Returns a paragraph for each thing that the clerk has to settle.
+pub fn ask_about(crews: Crews, round: Round, problem: Problem) -> List<Text> {
+  match problem {
+    :undecided(dues) => dues.map(due => question(crews, round, due))
+    :day_off(trip) => [
+      """
+        {round.name}: the pickup due {full_date(trip.due)} can't be moved to {full_date(trip.day)}.
+        Crews are off that day. Change its "move" line, or remove it to see the choices.
+        """,
+    ]
+    :out_of_order(earlier, later) => [
+      """
+        {round.name}: each pickup has to come before the next, but these wouldn't:
+          due {full_date(earlier.due)}, collected {full_date(earlier.day)}
+          due {full_date(later.due)}, collected {full_date(later.day)}
+        Change the "move" line, or remove it to see the choices.
+        """,
+    ]
+  }
+}
+
+fn question(crews: Crews, round: Round, due: Day) -> Text {
+  next_due = due + round.period()
+  var text = """
+    {round.name}: the pickup due {full_date(due)} would run into the next one.
+    That's due {full_date(next_due)}, and the delay is from {crews.cause_of_delay(due, next_due)}.
+    To collect both on one trip, add this line to the schedule:
+        combine {round.name}: {date_of(due)}
+    """
+
+  free = free_days(crews, round, due)
+  nearest = free.min_by(day => (day - due).abs())
+    else return text + "\nNo working day is free for a trip of its own."
+  text += "\nOr to give it a trip of its own, add this one:"
+  text += "\n    move {round.name}: {date_of(due)} to {date_of(nearest)}"
+  if free is [first, .., last] {
+    text += "\nAny working day from {date_of(first)} to {date_of(last)} will do."
+  }
+
+  text
+}
+
+// Returns the open days between the trips before and after this pickup.
+fn free_days(crews: Crews, round: Round, due: Day) -> List<Day> {
+  before = nearest_trip_day(crews, round, due, -round.period())
+  after = nearest_trip_day(crews, round, due, round.period())
+  var free = List<Day>()
+  for day in before + 1..after {
+    if crews.is_open(day) { free.push(day) }
+  }
+
+  free
+}
+
+// Steps from pickup to pickup, until it comes to one that has a day of its own.
+fn nearest_trip_day(crews: Crews, round: Round, from: Day, step: Int) -> Day {
+  var due = from
+  loop {
+    due += step
+    if round.fate(crews, due) is :by_rule(day) | :moved(day) { return day }
+  }
+}
