@@ -72,6 +72,8 @@ fn run(options: Options) {
   schedule = read_schedule(options.schedule)
   year = load_year(options.year, schedule)
   sheets = make_sheets(schedule, year)
+  for warning in schedule.warnings(year.number) { io.print_error("pickups: warning: {warning}.") }
+
   output = text_layout.calendars(schedule.town, year, sheets)
   io.with_stdout(print => print(output)) catch e {
     fail Failure { cause: :breakdown, message: "the output is incomplete: {e.text()}" }

@@ -61,6 +61,26 @@ pub fn Schedule.parse(text: Str) -> Schedule {
   Schedule { town, crews, rounds }
 }
 
+// Delays cross New Year, so a year's calendar depends on three years' holidays. A year that has
+// none is more likely forgotten than free of them.
+pub fn Schedule.warnings(self, year: Int) -> List<Text> {
+  var listed = Set<Int>()
+  for day, _ in @crews.holidays { listed.add(date_of(day).year) }
+
+  var warnings = List<Text>()
+  for (other, harm) in [
+    (year - 1, "a delay from its December may be missing"),
+    (year, "their delays are missing"),
+    (year + 1, "a delay into its January may be wrong"),
+  ] {
+    if not listed.has(other) {
+      warnings.push("no holidays are listed for {other}. If it has any, {harm}")
+    }
+  }
+
+  warnings
+}
+
 // What a line gives. No two lines may give the same thing, since one of them would be ignored.
 type Subject = town | crews_work | week_starts | round(Text) | holiday(Day) | choice(Text, Day)
 
