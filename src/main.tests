@@ -70,8 +70,20 @@ test "every round's questions are asked at once, and a move needs a free day" wi
     result = run_command("town 2027")
     expect result.exit_code == 3 and result.stdout == "" and not result.stderr.contains("move")
     for name in ["A", "B"] {
-      expect result.stderr.contains("combine {name}: 2027-08-02\nNo working day is free")
+      expect result.stderr.contains("combine {name}: 2027-08-02\nThere's no working day left")
     }
+  })
+}
+
+test "the moves that are offered for a long shutdown can all be taken at once" with scenarios {
+  var schedule = "crews work: Mon Tue Wed Thu Fri Sat\nround A: every Wednesday"
+  for day in 1..=15 { schedule += "\nholiday 2020-01-{day.zero_pad(2)}: Off" }
+  with_schedule(schedule, () => {
+    asked = run_command("town 2020").stderr
+    moves = asked.lines().map(line => line.trim()).filter(line => line.starts_with("move"))
+    expect moves == ["move A: 2020-01-01 to 2019-12-31", "move A: 2020-01-08 to 2020-01-16"]
+    write_file("town", "{schedule}\n{moves.join("\n")}")
+    expect run_command("town 2020").exit_code == 0
   })
 }
 

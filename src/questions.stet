@@ -7,7 +7,7 @@ import ./rounds { Round }
 // Returns a paragraph for each thing that the clerk has to settle.
 pub fn ask_about(crews: Crews, round: Round, problem: Problem) -> List<Text> {
   match problem {
-    :undecided(dues) => dues.map(due => question(crews, round, due))
+    :undecided(dues) => questions_for(crews, round, dues)
     :day_off(trip) => [
       """
         {round.name}: the pickup due {full_date(trip.due)} can't be moved to {full_date(trip.day)}.
@@ -25,7 +25,21 @@ pub fn ask_about(crews: Crews, round: Round, problem: Problem) -> List<Text> {
   }
 }
 
-fn question(crews: Crews, round: Round, due: Day) -> Text {
+// Each question supposes that the moves offered before it were taken, so that the clerk can add any
+// mix of the offered lines at once.
+fn questions_for(crews: Crews, take round: Round, dues: [Day]) -> List<Text> {
+  var questions = List<Text>()
+  for due in dues {
+    free = free_days(crews, round, due)
+    nearest = free.min_by(day => (day - due).abs())
+    questions.push(question(crews, round, due, free, nearest))
+    if nearest is some(day) { round.choices[due] = :move(day) }
+  }
+
+  questions
+}
+
+fn question(crews: Crews, round: Round, due: Day, free: [Day], nearest: Day?) -> Text {
   next_due = due + round.period()
   var text = """
     {round.name}: the pickup due {full_date(due)} would run into the next one.
@@ -34,11 +48,9 @@ fn question(crews: Crews, round: Round, due: Day) -> Text {
         combine {round.name}: {date_of(due)}
     """
 
-  free = free_days(crews, round, due)
-  nearest = free.min_by(day => (day - due).abs())
-    else return text + "\nNo working day is free for a trip of its own."
+  day = nearest else return text + "\nThere's no working day left for a trip of its own."
   text += "\nOr to give it a trip of its own, add this one:"
-  text += "\n    move {round.name}: {date_of(due)} to {date_of(nearest)}"
+  text += "\n    move {round.name}: {date_of(due)} to {date_of(day)}"
   if free is [first, .., last] {
     text += "\nAny working day from {date_of(first)} to {date_of(last)} will do."
   }
