@@ -1,0 +1,34 @@
+#!/bin/sh
+# Runs the built program, $PROGRAM, on far more than any town would give it.
+set -eu
+
+# 2,000 rounds, and New Year's Day for every year that's allowed.
+awk 'BEGIN {
+  print "crews work: Mon Tue Wed Thu Fri Sat"
+  split("Mon Tue Wed Thu Fri", days)
+  for (n = 0; n < 2000; n++) printf "round Route %d: every %s\n", n, days[n % 5 + 1]
+  for (year = 1; year <= 9998; year++) printf "holiday %04d-01-01: New Year\n", year
+}' > city
+
+for year in 1 2027 9998; do
+  "$PROGRAM" city $year > out 2> err
+  test "$(grep -c "^Route [0-9]*, $year\$" out)" = 2000
+
+  # None of these years has a delay that crosses New Year, so each day is one round's in five.
+  test "$(grep -o '[[<][ 0-9][0-9][]>]' out | wc -l)" -eq $((261 * 400))
+done
+
+# Crews are off for ten years, and the clerk combines every pickup with the next.
+python3 - > closed <<'END'
+import datetime
+print("crews work: Mon Tue Wed Thu Fri Sat\nround Trash: every Monday")
+for days in range(520 * 7):
+    print(f"holiday {datetime.date(2027, 1, 4) + datetime.timedelta(days)}: Closed")
+END
+
+code=0
+"$PROGRAM" closed 2027 > out 2> err || code=$?
+test $code = 3
+grep '^    combine' err >> closed
+"$PROGRAM" closed 2036 > out 2> err
+test "$(grep -c -- '-> Mon Dec 22: Combined' out)" = 520
