@@ -87,6 +87,13 @@ test "the moves that are offered for a long shutdown can all be taken at once" w
   })
 }
 
+test "a move isn't offered to a date that a schedule can't name" with scenarios {
+  schedule = "crews work: Mon Tue\nround A: every Mon\nholiday 0001-01-01: X\nholiday 0001-01-02: X"
+  with_schedule(schedule, () => {
+    expect run_command("town 1").stderr.contains("There's no working day left")
+  })
+}
+
 test "a move that can't be followed is handed back to the clerk" with scenarios {
   with_schedule("{shutdown}\nmove Trash: 2027-08-02 to 2027-08-03", () => {
     expect run_command("town 2027") == choice_needed("""

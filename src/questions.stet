@@ -1,6 +1,6 @@
 // Asks the clerk what to do about a pickup whose delay would run into the next one.
 import ./crews { Crews }
-import ./days { Day, date_of, full_date }
+import ./days { Day, YearNumber, date_of, full_date }
 import ./plan { Problem }
 import ./rounds { Round }
 
@@ -58,13 +58,14 @@ fn question(crews: Crews, round: Round, due: Day, free: [Day], nearest: Day?) ->
   text
 }
 
-// Returns the open days between the trips before and after this pickup.
+// Returns the open days between the trips before and after this pickup, if a schedule can name
+// them.
 fn free_days(crews: Crews, round: Round, due: Day) -> List<Day> {
   before = nearest_trip_day(crews, round, due, -round.period())
   after = nearest_trip_day(crews, round, due, round.period())
   var free = List<Day>()
   for day in before + 1..after {
-    if crews.is_open(day) { free.push(day) }
+    if crews.is_open(day) and YearNumber.of(date_of(day).year) is not none { free.push(day) }
   }
 
   free
