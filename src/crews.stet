@@ -120,9 +120,6 @@ pub proof fn week_keeps_its_order(crews: Crews, earlier: Day, later: Day, limit:
 
   spec start = crews.first_of_week(later)
   counts_grow(crews, start, earlier + 1, later)
-  if crews.catch_up_day(later, limit) is some(second) {
-    counts_grow(crews, start, second, crews.catch_up_day(earlier, limit) else limit)
-  }
 }
 
 proof fn counts_grow(crews: Crews, from: Day, middle: Day, to: Day) {

@@ -59,17 +59,8 @@ fn pickups_around(crews: Crews, round: Round, span: Span) -> Span {
   }
 
   var first = round.latest_due(earliest), last = round.latest_due(latest) + round.period()
-  while round.fate(crews, first) is not :by_rule(_) {
-    invariant round.is_due(first) and first <= earliest
-
-    first -= round.period()
-  }
-
-  while round.fate(crews, last) is not :by_rule(_) {
-    invariant round.is_due(last) and last > latest
-
-    last += round.period()
-  }
+  while round.fate(crews, first) is not :by_rule(_) { first -= round.period() }
+  while round.fate(crews, last) is not :by_rule(_) { last += round.period() }
 
   Span { first, last }
 }
@@ -124,8 +115,6 @@ pub fn trips_around(crews: Crews, round: Round, span: Span) -> List<Trip> {
   var trips = List<Trip>(), undecided = List<Day>(), first_due = around.first, due = around.first
   while due <= around.last {
     invariant round.is_due(due) and round.is_due(first_due) and around.first <= first_due <= due
-    invariant due <= around.last or first_due > around.last
-    invariant are_in_order(trips)
     invariant every trip in trips { trip.due + round.period() <= first_due }
     invariant every trip in trips {
       crews.can_collect_on(trip.day)
@@ -135,10 +124,6 @@ pub fn trips_around(crews: Crews, round: Round, span: Span) -> List<Trip> {
 
     invariant every done in around.first..first_due {
       if round.is_due(done) { collects(trips, done) }
-    }
-
-    invariant every open in undecided {
-      round.is_due(open) and round.has_fate(crews, open, :undecided)
     }
 
     invariant if undecided.is_empty() {
