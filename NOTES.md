@@ -21,3 +21,17 @@
 4. A delay never changes a round's rhythm, so recycling weeks never flip.
 5. If a delay would run into the round's next pickup, the clerk chooses, and the program never does.
 6. No calendar is printed from month grids whose dates or weekdays skip or repeat.
+
+## Other rules
+- A pickup that crosses New Year is marked and counted only on the calendar of the year in which
+  it's collected. Both years' calendars explain it.
+- The clerk is asked about clashes in the year, and those next to it that could carry a pickup into
+  it. Clashes further away don't hold up its calendars.
+- The day that's offered for a move is the free one nearest the usual day, and the earlier of two.
+  Each offer leaves room for the ones above it, so any mix of the offered lines can be added at once.
+- A `combine` or `move` line that settles no clash is a mistake, whatever its year.
+- So is a second line for the same round, holiday date, pickup or setting. Only the first mistake
+  that's found is reported.
+- A round has one weekday, which has to be one that crews work. Twice a week is two rounds.
+- Round names are compared without regard to case, and can't contain a colon.
+- Dates are in the years 1 to 9998: Python has no year 0, and a delay needs the year after.
