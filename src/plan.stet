@@ -77,7 +77,7 @@ pub fn trips_around(crews: Crews, round: Round, span: Span) -> List<Trip> {
 
   claim if succeeds {
     every trip: Trip {
-      if follows_rules(crews, round, trip) and span.has(trip.day) {
+      if follows_rules(crews, round, trip) and span.first <= trip.day <= span.last {
         collects(result, trip.first_due) and collects(result, trip.due)
       }
     }
