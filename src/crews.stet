@@ -122,7 +122,7 @@ pub proof fn week_keeps_its_order(crews: Crews, earlier: Day, later: Day, limit:
   counts_grow(crews, start, earlier + 1, later)
 }
 
-proof fn counts_grow(crews: Crews, from: Day, middle: Day, to: Day) {
+pub proof fn counts_grow(crews: Crews, from: Day, middle: Day, to: Day) {
   decreases to - middle
   claim if middle <= to {
     crews.workdays_in(from, middle) <= crews.workdays_in(from, to)

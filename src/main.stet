@@ -50,8 +50,22 @@ fn load_year(number: YearNumber, schedule: Schedule) -> Year {
 
 // Makes every round's sheet, or else asks all of the questions at once.
 fn make_sheets(schedule: Schedule, year: Year) -> List<Sheet> {
+  // No round is left out, or given another's marks.
+  claim if succeeds {
+    result.size == schedule.rounds.size and every at, round in schedule.rounds {
+      result[at].name == round.name and result[at].is_marked_for(schedule.crews, round, year.span())
+    }
+  }
+
   var sheets = List<Sheet>(), asked = List<Text>()
-  for round in schedule.rounds {
+  for done, round in schedule.rounds {
+    invariant if asked.is_empty() {
+      sheets.size == done and every at, sheet in sheets {
+        sheet.name == schedule.rounds[at].name
+          and sheet.is_marked_for(schedule.crews, schedule.rounds[at], year.span())
+      }
+    }
+
     sheet = Sheet.of(schedule.crews, round, year.span()) catch problem {
       asked.append(questions.ask_about(schedule.crews, round, problem))
       continue

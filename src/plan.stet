@@ -19,10 +19,8 @@ pub type Problem =
 
 spec fn follows_rules(crews: Crews, round: Round, trip: Trip) -> Bool {
   round.is_due(trip.first_due)
-    and round.is_due(trip.due)
     and trip.first_due <= trip.due
-    and (round.has_fate(crews, trip.due, :by_rule(trip.day))
-      or round.has_fate(crews, trip.due, :moved(trip.day)))
+    and round.goes_out(crews, trip.due, trip.day)
     and every due in trip.first_due..trip.due {
       if round.is_due(due) { round.has_fate(crews, due, :combined) }
     }
@@ -32,7 +30,7 @@ spec fn collects(trips: [Trip], due: Day) -> Bool {
   any trip in trips { trip.first_due <= due <= trip.due }
 }
 
-spec fn are_in_order(trips: [Trip]) -> Bool {
+pub spec fn are_in_order(trips: [Trip]) -> Bool {
   every j in 0..trips.size {
     every i in 0..j {
       trips[i].due < trips[j].first_due and trips[i].day < trips[j].day
@@ -47,7 +45,9 @@ fn pickups_around(crews: Crews, round: Round, span: Span) -> Span {
   claim round.is_due(result.last) and not round.clashes(crews, result.last)
   claim result.first + round.period() <= span.first and span.last < result.last
   claim every due, choice in round.choices {
-    if choice is :move(day) and span.has(day) { result.first <= due <= result.last }
+    if choice is :move(day) and span.first <= day <= span.last {
+      result.first <= due <= result.last
+    }
   }
 
   var earliest = span.first - round.period(), latest = span.last
@@ -79,6 +79,17 @@ pub fn trips_around(crews: Crews, round: Round, span: Span) -> List<Trip> {
     every trip: Trip {
       if follows_rules(crews, round, trip) and span.first <= trip.day <= span.last {
         collects(result, trip.first_due) and collects(result, trip.due)
+      }
+    }
+  }
+
+  // Each day of the span on which the rules send the crew out has its trip.
+  claim if succeeds {
+    every due: Day {
+      every day in span.first..=span.last {
+        if round.goes_out(crews, due, day) {
+          any trip in result { trip.due == due and trip.day == day }
+        }
       }
     }
   }
@@ -117,9 +128,7 @@ pub fn trips_around(crews: Crews, round: Round, span: Span) -> List<Trip> {
     invariant round.is_due(due) and round.is_due(first_due) and around.first <= first_due <= due
     invariant every trip in trips { trip.due + round.period() <= first_due }
     invariant every trip in trips {
-      crews.can_collect_on(trip.day)
-        and (round.has_fate(crews, trip.due, :by_rule(trip.day))
-          or round.has_fate(crews, trip.due, :moved(trip.day)))
+      crews.can_collect_on(trip.day) and round.goes_out(crews, trip.due, trip.day)
     }
 
     invariant every done in around.first..first_due {

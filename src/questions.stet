@@ -6,6 +6,8 @@ import ./rounds { Round }
 
 // Returns a paragraph for each thing that the clerk has to settle.
 pub fn ask_about(crews: Crews, round: Round, problem: Problem) -> List<Text> {
+  claim result.size == if problem is :undecided(dues) { dues.size } else { 1 }
+
   match problem {
     :undecided(dues) => questions_for(crews, round, dues)
     :day_off(trip) => [

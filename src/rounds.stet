@@ -1,6 +1,6 @@
 // A recurring round, and what becomes of each of its pickups. A pickup is known by the day on which
 // it's due, which comes from the round's rhythm alone. So no delay can shift the ones after it.
-import ./crews { Crews }
+import ./crews { Crews, counts_grow }
 import ./days { Day }
 
 pub type Rhythm = weekly | alternate_weeks
@@ -27,7 +27,12 @@ pub table period_of(rhythm: Rhythm) -> Int {
   :alternate_weeks => 14
 }
 
-pub fn Round.period(self) -> Int { period_of(@rhythm) }
+pub fn Round.period(self) -> Int {
+  // The claims on clashes rely on this being the gap between the days that `is_due` allows.
+  claim result == if @rhythm is :weekly { 7 } else { 14 }
+
+  period_of(@rhythm)
+}
 
 pub spec fn Round.is_due(self, day: Day) -> Bool {
   match @rhythm {
@@ -56,6 +61,18 @@ pub spec fn Round.has_fate(self, crews: Crews, due: Day, fate: Fate) -> Bool {
     :combined => clashes and @choices.get(due) is some(:combine)
     :undecided => clashes and not @choices.has(due)
   }
+}
+
+// Whether a pickup is due on `due`, and the holidays or the clerk give it a trip on `day`.
+pub spec fn Round.goes_out(self, crews: Crews, due: Day, day: Day) -> Bool {
+  @is_due(due) and (@has_fate(crews, due, :by_rule(day)) or @has_fate(crews, due, :moved(day)))
+}
+
+pub proof fn goes_out_once(crews: Crews, round: Round, due: Day, day: Day, other: Day) {
+  about round.goes_out(crews, due, day), round.goes_out(crews, due, other)
+  claim if round.goes_out(crews, due, day) and round.goes_out(crews, due, other) { day == other }
+
+  counts_grow(crews, crews.first_of_week(due), min(day, other) + 1, max(day, other))
 }
 
 pub fn Round.fate(self, crews: Crews, due: Day) -> Fate {

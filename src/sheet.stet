@@ -1,7 +1,7 @@
 // What one round's calendar says, apart from how it's laid out.
 import ./crews { Crews }
 import ./days { Day, date_of, full_date, short_date, weekday_of }
-import ./plan { Span, Trip, trips_around }
+import ./plan { Span, Trip, are_in_order, trips_around }
 import ./rounds { Round }
 
 pub type Mark = plain | holiday | pickup | moved_pickup
@@ -17,7 +17,33 @@ pub data Sheet {
   notes: List<Note>,
 }
 
+// Says what a day's mark means to a resident, from the schedule alone.
+spec fn is_right_mark(crews: Crews, round: Round, day: Day, mark: Mark) -> Bool {
+  (mark is :pickup) == round.goes_out(crews, day, day)
+    and (mark is :moved_pickup) == (any due: Day { due != day and round.goes_out(crews, due, day) })
+    and (mark is :holiday) == crews.holidays.has(day)
+}
+
+pub spec fn Sheet.is_marked_for(self, crews: Crews, round: Round, span: Span) -> Bool {
+  @span == span
+    and @marks.size == span.last - span.first + 1
+    and every day in span.first..=span.last {
+      is_right_mark(crews, round, day, @marks[day - span.first])
+    }
+}
+
 pub fn Sheet.of(crews: Crews, round: Round, span: Span) -> Sheet {
+  claim if succeeds {
+    result.name == round.name and result.is_marked_for(crews, round, span)
+  }
+
+  // Nobody is told to put their bins out on a day off.
+  claim if succeeds {
+    every day in span.first..=span.last {
+      if result.mark(day) is :pickup | :moved_pickup { crews.can_collect_on(day) }
+    }
+  }
+
   trips = trips_around(crews, round, span)
   marks = marks_for(crews, trips, span)
   often = match round.rhythm {
@@ -38,10 +64,23 @@ pub fn Sheet.of(crews: Crews, round: Round, span: Span) -> Sheet {
 pub fn Sheet.mark(self, day: Day) -> Mark { @marks[day - @span.first] }
 
 fn marks_for(crews: Crews, trips: [Trip], span: Span) -> List<Mark> {
+  proved require are_in_order(trips)
+
   // A day is marked for a pickup exactly when the crew comes.
   claim result.size == span.last - span.first + 1
   claim every at, mark in result {
     (mark is :pickup | :moved_pickup) == any trip in trips { trip.day == span.first + at }
+  }
+
+  // It's a usual pickup if that trip is on the day that it's due, and otherwise a moved one.
+  claim every at, mark in result {
+    every trip in trips {
+      if trip.day == span.first + at { (mark is :pickup) == (trip.due == trip.day) }
+    }
+  }
+
+  claim every at, mark in result {
+    if mark is :plain | :holiday { (mark is :holiday) == crews.holidays.has(span.first + at) }
   }
 
   var marks = List<Mark>()
