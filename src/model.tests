@@ -1,96 +1,54 @@
-// Runs made-up towns through the real main, for the years on both sides of a New Year that's
-// crowded with holidays. It answers questions as a clerk would, reads the printed calendars back,
-// and compares them with a model that calls none of the program's code.
+// Runs made-up towns through the real main, for the years on both sides of a New Year. It answers
+// questions as a clerk would, reads the printed calendars back, and compares every date, mark and
+// explanation with a model that calls none of the program's code.
 import time { Date }
 import server/scenarios { run_command, write_file }
 import ./main
+import ./towns { Route, Town, new_year, plus, spelled, weekday_name }
 
-type WeekdayNumber = Int where 1 <= it <= 7
-type Offset = Int where -28 <= it <= 21
-type Length = Int where 1 <= it <= 16
-type Year = Int where 2020 <= it <= 2048  // These have every arrangement of weekdays and leap days.
-
-data Break { days_from_new_year: Offset, length: Length }
-
-data Town {
-  year: Year,
-  days_off: List<WeekdayNumber>,
-  week_start: WeekdayNumber,
-  first_due: Offset,
-  is_alternating: Bool,
-  breaks: List<Break>,
+// What a resident reads on one round's calendar.
+data Page {
+  title: Text,
+  summary: Text,
+  dates: List<Text>,  // such as "2027-01-19 Tu <>", with the column's heading and the brackets
+  notes: List<Text>,
 }
 
-const names: [Str; 7] = ["Mon", "Tue", "Wed", "Thu", "Fri", "Sat", "Sun"]
-
-fn plus(date: Date, days: Int) -> Date { date.plus_days(days) else panic("that's in range") }
-fn Town.new_year(self) -> Date { Date.of(@year, 1, 1) else panic("that's a date") }
-fn Town.anchor(self) -> Date { plus(@new_year(), @first_due) }
-
-fn Town.period(self) -> Int {
-  if @is_alternating { 14 } else { 7 }
-}
-
-fn Town.works(self, weekday: Int) -> Bool {
-  weekday == @anchor().weekday() or not @days_off.any(off => off == weekday)
-}
-
-fn Town.holidays(self) -> Set<Date> {
-  Set.of(
-    @breaks.flat_map(
-      gap => List.filled_by(gap.length, day => plus(@new_year(), gap.days_from_new_year + day))
-    )
-  )
-}
-
-fn Town.schedule(self) -> Text {
-  weekday = names[@anchor().weekday() - 1]
-  rule = if @is_alternating { "other {weekday} including {@anchor()}" } else { "{weekday}" }
-  var text = "round A: every {rule}\nweek starts: {names[@week_start - 1]}\ncrews work:"
-  for at, name in names {
-    if @works(at + 1) { text += " {name}" }
+fn read_page(printed: Str, year: Int) -> Page {
+  blocks = printed.split_text("\n\n").list()
+  [heading, _key, .., moved] = blocks else panic("a page has a heading, a key and notes")
+  [title, summary] = heading.lines() else panic("a heading has two lines")
+  var dates = List<Text>()
+  for pair in blocks[2..blocks.size - 1] {
+    rows: List<Text> = pair.lines().map(line => line.pad_end(64))
+    dates.append(read_month(rows.map(row => row[..32]), year))
+    dates.append(read_month(rows.map(row => row[32..]), year))
   }
 
-  for date in @holidays() { text += "\nholiday {date}: Off" }
-  text
+  notes = moved.replace("\n      ", " ")
+  Page { title, summary, dates, notes: notes.lines().map(line => copy line.trim()) }
 }
 
-// Each workday of the week joins a queue, and the crews clear one from it on each day they're out.
-fn Town.delayed(self, holidays: Set<Date>, due: Date) -> Date {
-  var today = due, queue = Deque<Date>()
-  while today.weekday() != @week_start { today = plus(today, -1) }
-  loop {
-    if @works(today.weekday()) {
-      if today <= due { queue.push_back(today) }
-      if not holidays.has(today) and queue.pop_front() == due { return today }
-    }
-
-    today = plus(today, 1)
-  }
-}
-
-// Reads the days that are marked for a pickup from a printed calendar.
-fn marked_days(printed: Str, year: Int) -> List<Date> {
-  var marked = List<Date>(), left_month = -1
-  below_key = printed.lines()[4..]
-  for line in below_key {
-    if line == "Moved pickups" { break }
-    if time.month_names.any(name => line.contains(name)) { left_month += 2 }
-    for at, byte in line.bytes {
-      if byte is not '[' | '<' { continue }
-      day = line[at + 1..at + 3].trim().to_int() else panic("a mark is on a number")
-      date = Date.of(year, left_month + at / 32, day) else panic("a mark is on a date")
-      marked.push(date)
+fn read_month(lines: [Str], year: Int) -> List<Text> {
+  month = time.month_names.find(lines[0].trim()) else panic("a grid starts with its month")
+  var dates = List<Text>()
+  for week in lines[2..] {
+    for at in 0..28 by 4 {
+      cell = week[at..at + 4]
+      if cell.is_blank() { continue }
+      day = cell[1..3].trim().to_int() else panic("a cell has a number")
+      date = Date.of(year, month + 1, day) else panic("a cell is a date")
+      dates.push("{date} {lines[1][at + 1..at + 3]} {cell[..1]}{cell[3..]}")
     }
   }
 
-  marked.sorted()
+  dates
 }
 
-// The clerk's answers: the day that each pickup was moved to, or none if it was combined.
-type Answers = Map<Date, Date?>
+// The clerk's answers, by round and usual day: where it was moved to, or none if it was combined.
+type Answers = Map<(Text, Date), Date?>
 
-// Pastes one suggested line at a time into the schedule, until the calendar prints.
+// Pastes one suggested line at a time into the schedule, until the calendars print.
 fn print_year(year: Int, edit schedule: Text, edit answers: Answers, moves: u8) -> Text {
   loop {
     write_file("town", schedule)
@@ -102,45 +60,94 @@ fn print_year(year: Int, edit schedule: Text, edit answers: Answers, moves: u8) 
     offers = question.lines().filter(line => line.starts_with("    "))
     offer = offers[if (moves >> (answers.size % 8)) % 2 == 1 { offers.size - 1 } else { 0 }]
     dates = offer.words().filter_map(word => Date.parse(word))
-    answers[dates[0]] = dates.get(1)
+    answers[(question.cut(':').0, dates[0])] = dates.get(1)
     schedule += "\n{offer}"
+  }
+}
+
+// A pickup that's due on `due` is collected on `day`, by the trip for the one due on `trip_due`.
+data Pickup { due: Date, trip_due: Date, day: Date }
+
+fn pickups(town: Town, route: Route, answers: Answers) -> List<Pickup> {
+  var collected = List<Pickup>(), waiting = List<Date>()
+  for due in route.dues() {
+    waiting.push(due)
+    chosen: Date? = if answers.get((route.name, due)) is some(answer) {
+      answer
+    } else {
+      town.delay(due).day
+    }
+
+    day = chosen else continue
+    collected.append(waiting.map(usual => Pickup { due: usual, trip_due: due, day }))
+    waiting.clear()
+  }
+
+  collected
+}
+
+fn expected_note(town: Town, route: Route, pickup: Pickup, year: Int) -> Text {
+  blame = town.blame(route, pickup.due)
+  var reason = if pickup.due != pickup.trip_due {
+    "Combined with the {spelled(pickup.trip_due, year)} pickup because of {blame}."
+  } else if town.clashes(route, pickup.due) {
+    "Moved by the office because of {blame}."
+  } else {
+    "Delayed by {blame}."
+  }
+
+  if pickup.day.year != year { reason += " It's marked on the {pickup.day.year} calendar." }
+  "{spelled(pickup.due, year)} -> {spelled(pickup.day, year)}: {reason}"
+}
+
+fn expected_page(town: Town, route: Route, collected: [Pickup], year: Int) -> Page {
+  var brackets = Map<Date, Text>(), notes = List<Text>()
+  for pickup in collected {
+    is_usual = pickup.due == pickup.trip_due and pickup.due == pickup.day
+    if pickup.day.year == year {
+      brackets[pickup.day] = if pickup.trip_due == pickup.day { "[]" } else { "<>" }
+    }
+
+    if not is_usual and (pickup.due.year == year or pickup.day.year == year) {
+      notes.push(expected_note(town, route, pickup, year))
+    }
+  }
+
+  often = if route.period == 14 { "Every other" } else { "Every" }
+  notes.insert(0, if notes.is_empty() { "No pickups are moved." } else { "Moved pickups" })
+  Page {
+    title: "{route.name}, {year}",
+    summary: "{often} {weekday_name(route.anchor)}, {brackets.size} collection days in all",
+    dates: new_year(year).through(plus(new_year(year + 1), -1)).map(date => {
+      unmarked = if town.holiday_on(date) is none { "  " } else { "()" }
+      "{date} {weekday_name(date)[..2]} {brackets.get(date) else unmarked}"
+    }),
+    notes,
   }
 }
 
 test "two years' printed calendars agree with a model" (town: Town, moves: u8) with scenarios {
   scenarios.run(main.main, autostart: false, () => {
-    var schedule = town.schedule(), answers = Answers()
-    years = [town.year - 1, town.year]
-    var pages = List<Text>()
-    for year in years {
-      pages.push(print_year(year, edit schedule, edit answers, moves))
+    var schedule = town.schedule(), answers = Answers(), printed = Map<Int, Text>()
+    for year in [town.year - 1, town.year] {
+      printed[year] = print_year(year, edit schedule, edit answers, moves)
+      expect printed[year].count("\x0c") == town.routes().size - 1
     }
 
-    holidays = town.holidays()
-    var expected = List<Date>(), waiting = List<Date>(), explained = [0, 0]
-    for turn in -60..60 {
-      due = plus(town.anchor(), turn * town.period())
-      delayed = town.delayed(holidays, due)
-      clashes = delayed >= plus(due, town.period())
-
+    for at, route in town.routes() {
       // The clerk was asked about every clash, and about nothing else.
-      expect answers.has(due) == clashes
-      waiting.push(due)
-      chosen: Date? = if answers.get(due) is some(answer) { answer } else { delayed }
-      day = chosen else continue
-      expect town.works(day.weekday()) and not holidays.has(day)
-      if years.has(day.year) { expected.push(day) }
-      for usual in waiting {
-        for at, year in years {
-          is_moved = usual != day or usual != due
-          if is_moved and (usual.year == year or day.year == year) { explained[at] += 1 }
-        }
+      expect route.dues().filter(due => answers.has((route.name, due)))
+        == route.dues().filter(due => town.clashes(route, due))
+
+      collected = pickups(town, route, answers)
+      expect collected.all(pickup => town.is_open(pickup.day))
+      for year, calendars in printed {
+        page = read_page(calendars.split_text("\x0c\n").list()[at], year)
+        expected = expected_page(town, route, collected, year)
+        expect (page.title, page.summary) == (expected.title, expected.summary)
+        expect page.notes == expected.notes
+        expect page.dates == expected.dates
       }
-
-      waiting.clear()
     }
-
-    expect marked_days(pages[0], years[0]) + marked_days(pages[1], years[1]) == expected
-    expect pages[0].count("->") == explained[0] and pages[1].count("->") == explained[1]
   })
 }
