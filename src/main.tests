@@ -87,6 +87,17 @@ test "the moves that are offered for a long shutdown can all be taken at once" w
   })
 }
 
+test "two pickups are never told that the same day will do" with scenarios {
+  var schedule = "crews work: Mon Tue Wed Thu Fri Sat Sun\nround A: every Friday"
+  for day in 1..=10 { schedule += "\nholiday 2044-01-{day.zero_pad(2)}: Off" }
+  with_schedule(schedule, () => {
+    expect run_command("town 2044").stderr.lines().filter(line => line.starts_with("Any")) == [
+      "Any working day from 2043-12-26 to 2043-12-31 will do.",
+      "Any working day from 2044-01-11 to 2044-01-14 will do.",
+    ]
+  })
+}
+
 test "a move isn't offered to a date that a schedule can't name" with scenarios {
   schedule = "crews work: Mon Tue\nround A: every Mon\nholiday 0001-01-01: X\nholiday 0001-01-02: X"
   with_schedule(schedule, () => {

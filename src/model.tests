@@ -4,7 +4,7 @@
 import time { Date }
 import server/scenarios { run_command, write_file }
 import ./main
-import ./towns { Route, Town, new_year, plus, spelled, weekday_name }
+import ./towns { Answers, Route, Town, new_year, plus, spelled, weekday_name }
 
 // What a resident reads on one round's calendar.
 data Page {
@@ -45,9 +45,6 @@ fn read_month(lines: [Str], year: Int) -> List<Text> {
   dates
 }
 
-// The clerk's answers, by round and usual day: where it was moved to, or none if it was combined.
-type Answers = Map<(Text, Date), Date?>
-
 // Pastes one suggested line at a time into the schedule, until the calendars print.
 fn print_year(year: Int, edit schedule: Text, edit answers: Answers, moves: u8) -> Text {
   loop {
@@ -72,13 +69,7 @@ fn pickups(town: Town, route: Route, answers: Answers) -> List<Pickup> {
   var collected = List<Pickup>(), waiting = List<Date>()
   for due in route.dues() {
     waiting.push(due)
-    chosen: Date? = if answers.get((route.name, due)) is some(answer) {
-      answer
-    } else {
-      town.delay(due).day
-    }
-
-    day = chosen else continue
+    day = town.trip_day(answers, route, due) else continue
     collected.append(waiting.map(usual => Pickup { due: usual, trip_due: due, day }))
     waiting.clear()
   }

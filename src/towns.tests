@@ -32,7 +32,10 @@ pub data Route { name: Text, anchor: Date, period: Int }
 // The day that the crews reach a pickup, and the holidays that they lose on the way.
 pub data Delay { day: Date, lost: List<Date> }
 
-pub const weekdays: [Str; 7] = [
+// The clerk's answers, by round and usual day: where it was moved to, or none if it was combined.
+pub type Answers = Map<(Text, Date), Date?>
+
+const weekdays: [Str; 7] = [
   "Monday", "Tuesday", "Wednesday", "Thursday", "Friday", "Saturday", "Sunday",
 ]
 
@@ -110,6 +113,11 @@ pub fn Town.delay(self, due: Date) -> Delay {
 
 pub fn Town.clashes(self, route: Route, due: Date) -> Bool {
   @delay(due).day >= plus(due, route.period)
+}
+
+// Returns the day of a pickup's own trip, or none if it's combined or still waits for an answer.
+pub fn Town.trip_day(self, answers: Answers, route: Route, due: Date) -> Date? {
+  if @clashes(route, due) { try answers.get((route.name, due)) } else { @delay(due).day }
 }
 
 // Names the holidays that hold a pickup up, until it's collected or the next one is due.
