@@ -38,20 +38,74 @@ pub spec fn are_in_order(trips: [Trip]) -> Bool {
   }
 }
 
-// Returns the first and last pickups that can matter to a span. A delay is shorter than the round's
-// period, and neither end clashes, so no pickup beyond them can be carried into the span.
+// Whether every pickup that can matter to a span lies between these two. A delay is shorter than
+// the round's period, and neither end clashes, so no pickup beyond them can be carried into the
+// span.
+pub spec fn Span.encloses(self, crews: Crews, round: Round, span: Span) -> Bool {
+  round.is_due(@first)
+    and not round.clashes(crews, @first)
+    and round.is_due(@last)
+    and not round.clashes(crews, @last)
+    and @first + round.period() <= span.first
+    and span.last < @last
+    and every due, choice in round.choices {
+      if choice is :move(day) and span.first <= day <= span.last { @first <= due < @last }
+    }
+}
+
+// Whether the pickups that are due in this stretch go out on open days, each before the next.
+pub spec fn Span.is_orderly(self, crews: Crews, round: Round) -> Bool {
+  (every due in @first..=@last {
+    every day: Day {
+      if round.goes_out(crews, due, day) { crews.can_collect_on(day) }
+    }
+  })
+    and every due in @first..=@last {
+      every later in due + 1..=@last {
+        every day: Day {
+          every later_day: Day {
+            if round.goes_out(crews, due, day) and round.goes_out(crews, later, later_day) {
+              day < later_day
+            }
+          }
+        }
+      }
+    }
+}
+
+// Whether `dues` lists, in order, just the pickups in this stretch that wait for the clerk.
+pub spec fn Span.waits_on(self, crews: Crews, round: Round, dues: [Day]) -> Bool {
+  (every j in 0..dues.size {
+    every i in 0..j { dues[i] < dues[j] }
+  })
+    and (every due in dues { @first <= due <= @last and round.is_undecided(crews, due) })
+    and every due in @first..=@last {
+      if round.is_undecided(crews, due) { dues.has(due) }
+    }
+}
+
+// Returns the first and last pickups that can matter to a span.
 fn pickups_around(crews: Crews, round: Round, span: Span) -> Span {
-  claim round.is_due(result.first) and not round.clashes(crews, result.first)
-  claim round.is_due(result.last) and not round.clashes(crews, result.last)
-  claim result.first + round.period() <= span.first and span.last < result.last
-  claim every due, choice in round.choices {
-    if choice is :move(day) and span.first <= day <= span.last {
-      result.first <= due <= result.last
+  claim result.encloses(crews, round, span)
+  claim every other: Span {
+    if other.encloses(crews, round, span) {
+      other.first <= result.first and result.last <= other.last
     }
   }
 
   var earliest = span.first - round.period(), latest = span.last
   for due, choice in round.choices {
+    invariant earliest <= span.first - round.period() and span.last <= latest
+    invariant every done, chosen in round.choices {
+      if not _rest.has(done) and chosen is :move(day) and span.first <= day <= span.last {
+        earliest <= done <= latest
+      }
+    }
+
+    invariant every other: Span {
+      if other.encloses(crews, round, span) { other.first <= earliest and latest < other.last }
+    }
+
     if choice is :move(day) and span.has(day) {
       earliest = min(earliest, due)
       latest = max(latest, due)
@@ -59,8 +113,23 @@ fn pickups_around(crews: Crews, round: Round, span: Span) -> Span {
   }
 
   var first = round.latest_due(earliest), last = round.latest_due(latest) + round.period()
-  while round.fate(crews, first) is not :by_rule(_) { first -= round.period() }
-  while round.fate(crews, last) is not :by_rule(_) { last += round.period() }
+  while round.fate(crews, first) is not :by_rule(_) {
+    invariant round.is_due(first) and first <= earliest
+    invariant every other: Span {
+      if other.encloses(crews, round, span) { other.first <= first }
+    }
+
+    first -= round.period()
+  }
+
+  while round.fate(crews, last) is not :by_rule(_) {
+    invariant round.is_due(last) and latest < last
+    invariant every other: Span {
+      if other.encloses(crews, round, span) { last <= other.last }
+    }
+
+    last += round.period()
+  }
 
   Span { first, last }
 }
@@ -107,8 +176,25 @@ pub fn trips_around(crews: Crews, round: Round, span: Span) -> List<Trip> {
 
   // The clerk is only asked about a real clash, and only a move can be refused.
   claim if fails Problem.undecided(dues) {
-    dues.size > 0
-      and every due in dues { round.is_due(due) and round.has_fate(crews, due, :undecided) }
+    dues.size > 0 and every due in dues { round.is_undecided(crews, due) }
+  }
+
+  // All of the questions come at once, and only when nothing else is in the way.
+  claim if fails Problem.undecided(dues) {
+    any stretch: Span {
+      stretch.encloses(crews, round, span)
+        and stretch.is_orderly(crews, round)
+        and stretch.waits_on(crews, round, dues)
+    }
+  }
+
+  // Nothing that's further away holds the span up.
+  claim every stretch: Span {
+    if stretch.encloses(crews, round, span)
+        and stretch.is_orderly(crews, round)
+        and stretch.waits_on(crews, round, []) {
+      succeeds
+    }
   }
 
   claim if fails Problem.day_off(trip) {
@@ -135,6 +221,29 @@ pub fn trips_around(crews: Crews, round: Round, span: Span) -> List<Trip> {
       if round.is_due(done) { collects(trips, done) }
     }
 
+    invariant are_in_order(trips)
+    invariant every trip in trips { trip.first_due <= trip.due }
+    invariant every trip in trips { around.first <= trip.due <= around.last }
+    invariant every done in around.first..due {
+      every day: Day {
+        if round.goes_out(crews, done, day) {
+          any trip in trips { trip.due == done and trip.day == day }
+        }
+      }
+    }
+
+    invariant every j in 0..undecided.size {
+      every i in 0..j { undecided[i] < undecided[j] }
+    }
+
+    invariant every done in undecided {
+      around.first <= done < due and done <= around.last and round.is_undecided(crews, done)
+    }
+
+    invariant every done in around.first..due {
+      if round.is_undecided(crews, done) { undecided.has(done) }
+    }
+
     invariant if undecided.is_empty() {
       (every trip in trips { follows_rules(crews, round, trip) })
         and every waiting in first_due..due {
@@ -150,7 +259,15 @@ pub fn trips_around(crews: Crews, round: Round, span: Span) -> List<Trip> {
           fail Problem.out_of_order(earlier, trip)
         }
 
+        prove round.goes_out(crews, due, day)
+        prove every done in due..due + round.period() {
+          every other: Day {
+            if round.goes_out(crews, done, other) { done == due and other == day }
+          }
+        }
+
         trips.push(trip)
+        prove trips[trips.size - 1] == trip
         first_due = due + round.period()
       }
       :combined => {}
@@ -160,6 +277,31 @@ pub fn trips_around(crews: Crews, round: Round, span: Span) -> List<Trip> {
     due += round.period()
   }
 
+  proof trips_show_order(crews, round, around, trips)
+  prove around.waits_on(crews, round, undecided)
   if not undecided.is_empty() { fail Problem.undecided(undecided) }
   trips
+}
+
+proof fn trips_show_order(crews: Crews, round: Round, around: Span, trips: [Trip]) {
+  require are_in_order(trips)
+  require every trip in trips {
+    trip.first_due <= trip.due and crews.can_collect_on(trip.day)
+  }
+
+  require every due in around.first..=around.last {
+    every day: Day {
+      if round.goes_out(crews, due, day) {
+        any trip in trips { trip.due == due and trip.day == day }
+      }
+    }
+  }
+
+  claim around.is_orderly(crews, round)
+
+  prove every one in trips {
+    every other in trips {
+      if one.due < other.due { one.day < other.day }
+    }
+  }
 }

@@ -68,6 +68,10 @@ pub spec fn Round.goes_out(self, crews: Crews, due: Day, day: Day) -> Bool {
   @is_due(due) and (@has_fate(crews, due, :by_rule(day)) or @has_fate(crews, due, :moved(day)))
 }
 
+pub spec fn Round.is_undecided(self, crews: Crews, due: Day) -> Bool {
+  @is_due(due) and @has_fate(crews, due, :undecided)
+}
+
 pub proof fn goes_out_once(crews: Crews, round: Round, due: Day, day: Day, other: Day) {
   about round.goes_out(crews, due, day), round.goes_out(crews, due, other)
   claim if round.goes_out(crews, due, day) and round.goes_out(crews, due, other) { day == other }
