@@ -1,6 +1,9 @@
 // Works out where the clerk may move the pickups whose delays would run into the next ones.
+part proofs/offers
+
 import ./crews { Crews }
 import ./days { Day, YearNumber, date_of }
+import ./plan { Problem, Span, trips_around }
 import ./rounds { Round }
 
 // Any open day from `first` to `last` would do for a trip, and `nearest` is the one to suggest.
@@ -9,14 +12,75 @@ pub data Room { first: Day, nearest: Day, last: Day }
 // The room is none if there's no day left, and then the pickup can only be combined.
 pub data Offer { due: Day, room: Room? }
 
+// Whether the clerk was told that this pickup may be moved to `day`.
+spec fn Offer.allows(self, crews: Crews, day: Day) -> Bool {
+  @room is some(room)
+    and (day == room.nearest or room.first <= day <= room.last and crews.can_collect_on(day))
+}
+
+// Whether `answered` is `round` with one of the answers on offer for each pickup, and no other
+// change.
+spec fn takes_up(crews: Crews, round: Round, offers: [Offer], answered: Round) -> Bool {
+  answered.rhythm == round.rhythm
+    and answered.anchor == round.anchor
+    and (every offer in offers {
+      match answered.choices.get(offer.due) {
+        some(:move(day)) => offer.allows(crews, day)
+        some(:combine) => true
+        none => false
+      }
+    })
+    and every due: Day {
+      (any offer in offers { offer.due == due })
+        or answered.choices.get(due) == round.choices.get(due)
+    }
+}
+
+// However the clerk mixes the answers on offer, the next run asks nothing and refuses nothing.
+pub proof fn any_mix_is_accepted(crews: Crews, round: Round, span: Span, answered: Round) {
+  claim if trips_around(crews, round, span) fails Problem.undecided(dues)
+      and offers_for(crews, round, dues) returns offers
+      and takes_up(crews, round, offers, answered) {
+    trips_around(crews, answered, span) succeeds
+  }
+
+  if trips_around(crews, round, span) fails Problem.undecided(dues)
+      and offers_for(crews, round, dues) returns offers
+      and takes_up(crews, round, offers, answered) {
+    prove every stretch: Span {
+      if stretch.encloses(crews, round, span)
+          and stretch.is_orderly(crews, round)
+          and stretch.waits_on(crews, round, dues) {
+        stretch.encloses(crews, answered, span)
+          and stretch.is_orderly(crews, answered)
+          and stretch.waits_on(crews, answered, [])
+      }
+    } by {
+      answers_settle(crews, round, span, stretch, dues, offers, answered)
+    }
+  }
+}
+
 // No two offers share a day, so the clerk can answer each one without looking at the others.
 pub fn offers_for(crews: Crews, round: Round, dues: [Day]) -> List<Offer> {
+  claim are_sound(crews, round, dues, result)
+
   var offers = List<Offer>(), promised = Int.min_value()
   for at, due in dues {
+    invariant offers.size == at and are_apart(offers)
+    invariant every done, offer in offers {
+      offer.due == dues[done] and is_sound(crews, round, offer)
+    }
+
+    invariant every offer in offers {
+      if offer.room is some(room) { room.last <= promised }
+    }
+
     (_, before) = nearest_trip(crews, round, due, -round.period())
     (due_after, after) = nearest_trip(crews, round, due, round.period())
     shares_gap = dues.get(at + 1) is some(next) and next < due_after
     room = room_between(crews, max(before, promised), after, due, shares_gap)
+    prove is_sound(crews, round, Offer { due, room })
     if room is some(found) { promised = found.last }
     offers.push(Offer { due, room })
   }
@@ -26,6 +90,10 @@ pub fn offers_for(crews: Crews, round: Round, dues: [Day]) -> List<Offer> {
 
 // If a later pickup needs a day in the same gap, it's left all of those after the suggested one.
 fn room_between(crews: Crews, before: Day, after: Day, due: Day, shares_gap: Bool) -> Room? {
+  claim if result is some(room) {
+    before < room.first <= room.nearest <= room.last < after and crews.can_collect_on(room.nearest)
+  }
+
   free = free_days(crews, before, after)
   nearest = try free.min_by(day => (day - due).abs())
   Room { first: free[0], nearest, last: if shares_gap { nearest } else { free[free.size - 1] } }
@@ -33,6 +101,11 @@ fn room_between(crews: Crews, before: Day, after: Day, due: Day, shares_gap: Boo
 
 // Returns the open days between these two, if a schedule can name them.
 fn free_days(crews: Crews, before: Day, after: Day) -> List<Day> {
+  claim every day in result { before < day < after and crews.can_collect_on(day) }
+  claim every j in 0..result.size {
+    every i in 0..j { result[i] < result[j] }
+  }
+
   var free = List<Day>()
   for day in before + 1..after {
     if crews.is_open(day) and YearNumber.of(date_of(day).year) is not none { free.push(day) }
@@ -44,9 +117,52 @@ fn free_days(crews: Crews, before: Day, after: Day) -> List<Day> {
 // Steps from pickup to pickup, until it comes to one that has a trip of its own. Returns the day
 // that it's due, and the day of its trip.
 fn nearest_trip(crews: Crews, round: Round, from: Day, step: Int) -> (Day, Day) {
+  proved require step == round.period() or step == -round.period()
+
+  claim every stretch: Span {
+    if surrounds(stretch, crews, round, from) {
+      every other in stretch.first..=stretch.last {
+        every day: Day {
+          if round.goes_out(crews, other, day) {
+            if step < 0 {
+              other >= from or day <= result.1
+            } else {
+              other <= from or result.1 <= day
+            }
+          }
+        }
+      }
+    }
+  }
+
   var due = from
   loop {
+    invariant if step < 0 { due <= from } else { from <= due }
+    invariant round.is_due(due) == round.is_due(from)
+    invariant every other: Day {
+      if round.is_due(from)
+          and round.is_due(other)
+          and (due <= other < from or from < other <= due) {
+        round.clashes(crews, other) and round.choices.get(other) is not some(:move(_))
+      }
+    }
+
     due += step
-    if round.fate(crews, due) is :by_rule(day) | :moved(day) { return (due, day) }
+    if round.fate(crews, due) is :by_rule(day) | :moved(day) {
+      prove if round.is_due(from) { round.goes_out(crews, due, day) }
+      prove every stretch: Span {
+        if surrounds(stretch, crews, round, from) { stretch.first <= due <= stretch.last }
+      }
+
+      prove every other: Day {
+        every other_day: Day {
+          if round.is_due(from) and round.goes_out(crews, other, other_day) {
+            not (due < other < from or from < other < due)
+          }
+        }
+      }
+
+      return (due, day)
+    }
   }
 }
