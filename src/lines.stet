@@ -16,6 +16,8 @@ pub type Line =
 pub data BadLine { message: Text }
 
 pub fn parse(raw: Str) -> Line {
+  claim if succeeds and result is :round(round) { round.choices.is_empty() }
+
   spaced = raw.replace("\t", " ")
   line = unicode.trim(spaced)
   if line.is_empty() or line.starts_with("#") { return :blank }

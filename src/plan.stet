@@ -204,6 +204,8 @@ pub fn trips_around(crews: Crews, round: Round, span: Span) -> List<Trip> {
   claim if fails Problem.out_of_order(earlier, later) {
     earlier.due < later.due
       and earlier.day >= later.day
+      and round.goes_out(crews, earlier.due, earlier.day)
+      and round.goes_out(crews, later.due, later.day)
       and (round.has_fate(crews, earlier.due, :moved(earlier.day))
         or round.has_fate(crews, later.due, :moved(later.day)))
   }

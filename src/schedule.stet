@@ -12,11 +12,24 @@ pub data Mistake { line_number: Int?, message: Text }
 
 data ChoiceLine { line_number: Int, round: Text, due: Day, choice: Choice }
 
+// The round is due on a day that crews work, so only a holiday can delay it. Each of its choices
+// settles a clash, so none is ignored.
+spec fn fits_crews(crews: Crews, round: Round) -> Bool {
+  crews.work_on(round.anchor)
+    and every due, _ in round.choices { round.is_due(due) and round.clashes(crews, due) }
+}
+
 pub fn Schedule.parse(text: Str) -> Schedule {
+  claim if succeeds {
+    every round in result.rounds { fits_crews(result.crews, round) }
+  }
+
   var town: Text? = none, rounds = List<Round>(), choices = List<ChoiceLine>()
   var crews = Crews { workdays: Set(), holidays: Map(), week_start: :monday }
   var line_numbers = Map<Subject, Int>()
   for at, raw in text.trim_prefix("\u{feff}").lines() {
+    invariant every round in rounds { round.choices.is_empty() }
+
     line_number = at + 1
     line = lines.parse(raw) catch e { fail Mistake { line_number, message: e.message } }
     subject = subject_of(line) else continue
@@ -41,6 +54,8 @@ pub fn Schedule.parse(text: Str) -> Schedule {
 
   var positions = Map<Text, Int>()
   for at, round in rounds {
+    invariant every done in rounds[..at] { crews.work_on(done.anchor) }
+
     key = unicode.name_key(round.name)
     positions[key] = at
     if not crews.is_workday(round.anchor) {
@@ -52,6 +67,8 @@ pub fn Schedule.parse(text: Str) -> Schedule {
   }
 
   for line in choices {
+    invariant every round in rounds { fits_crews(crews, round) }
+
     at = positions.get(unicode.name_key(line.round))
       else fail line.mistake("there's no round named {line.round}")
     line.check(crews, rounds[at])
@@ -113,6 +130,8 @@ fn missing(example: Str) -> Mistake {
 
 // A choice that settles no clash is refused, or the clerk would think that it had been followed.
 fn ChoiceLine.check(self, crews: Crews, round: Round) {
+  claim succeeds == (round.is_due(@due) and round.clashes(crews, @due))
+
   if round.latest_due(@due) != @due {
     fail @mistake("{round.name} has no pickup that's due on {date_of(@due)}")
   }
