@@ -59,3 +59,14 @@ test "the clerk's choices are explained" {
     },
   ]
 }
+
+test "a pickup that the clerk keeps on its usual day looks like any other" {
+  var crews = crews_closed("2027-08-02", "2027-08-13"), round = weekly("2027-08-07")
+  _ = crews.holidays.swap_remove(on("2027-08-07"))
+  expect round.fate(crews, on("2027-08-07")) == :undecided
+
+  round.choices[on("2027-08-07")] = :move(on("2027-08-07"))
+  sheet = sheet_for(2027, crews, round)
+  expect sheet.mark(on("2027-08-07")) == :pickup
+  expect sheet.notes.map(note => note.from) == ["Sat Aug 14"]
+}
