@@ -117,12 +117,9 @@ pub proof fn week_keeps_its_order(crews: Crews, earlier: Day, later: Day, limit:
   claim if crews.catch_up_day(later, limit) is some(second) {
     crews.catch_up_day(earlier, limit) is some(first) and first < second
   }
-
-  spec start = crews.first_of_week(later)
-  counts_grow(crews, start, earlier + 1, later)
 }
 
-pub proof fn counts_grow(crews: Crews, from: Day, middle: Day, to: Day) {
+proof fn counts_grow(crews: Crews, from: Day, middle: Day, to: Day) {
   decreases to - middle
   claim if middle <= to {
     crews.workdays_in(from, middle) <= crews.workdays_in(from, to)

@@ -67,11 +67,6 @@ pub fn offers_for(crews: Crews, round: Round, dues: [Day]) -> List<Offer> {
 
   var offers = List<Offer>(), promised = Int.min_value()
   for at, due in dues {
-    invariant offers.size == at and are_apart(offers)
-    invariant every done, offer in offers {
-      offer.due == dues[done] and is_sound(crews, round, offer)
-    }
-
     invariant every offer in offers {
       if offer.room is some(room) { room.last <= promised }
     }
@@ -80,7 +75,6 @@ pub fn offers_for(crews: Crews, round: Round, dues: [Day]) -> List<Offer> {
     (due_after, after) = nearest_trip(crews, round, due, round.period())
     shares_gap = dues.get(at + 1) is some(next) and next < due_after
     room = room_between(crews, max(before, promised), after, due, shares_gap)
-    prove is_sound(crews, round, Offer { due, room })
     if room is some(found) { promised = found.last }
     offers.push(Offer { due, room })
   }
@@ -139,6 +133,8 @@ fn nearest_trip(crews: Crews, round: Round, from: Day, step: Int) -> (Day, Day) 
   loop {
     invariant if step < 0 { due <= from } else { from <= due }
     invariant round.is_due(due) == round.is_due(from)
+
+    // None of the pickups that have been passed has a trip of its own.
     invariant every other: Day {
       if round.is_due(from)
           and round.is_due(other)
@@ -150,9 +146,6 @@ fn nearest_trip(crews: Crews, round: Round, from: Day, step: Int) -> (Day, Day) 
     due += step
     if round.fate(crews, due) is :by_rule(day) | :moved(day) {
       prove if round.is_due(from) { round.goes_out(crews, due, day) }
-      prove every stretch: Span {
-        if surrounds(stretch, crews, round, from) { stretch.first <= due <= stretch.last }
-      }
 
       prove every other: Day {
         every other_day: Day {

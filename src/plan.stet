@@ -124,9 +124,6 @@ fn pickups_around(crews: Crews, round: Round, span: Span) -> Span {
 
   while round.fate(crews, last) is not :by_rule(_) {
     invariant round.is_due(last) and latest < last
-    invariant every other: Span {
-      if other.encloses(crews, round, span) { last <= other.last }
-    }
 
     last += round.period()
   }
@@ -300,10 +297,4 @@ proof fn trips_show_order(crews: Crews, round: Round, around: Span, trips: [Trip
   }
 
   claim around.is_orderly(crews, round)
-
-  prove every one in trips {
-    every other in trips {
-      if one.due < other.due { one.day < other.day }
-    }
-  }
 }

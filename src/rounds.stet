@@ -1,6 +1,6 @@
 // A recurring round, and what becomes of each of its pickups. A pickup is known by the day on which
 // it's due, which comes from the round's rhythm alone. So no delay can shift the ones after it.
-import ./crews { Crews, counts_grow }
+import ./crews { Crews }
 import ./days { Day }
 
 pub type Rhythm = weekly | alternate_weeks
@@ -75,8 +75,6 @@ pub spec fn Round.is_undecided(self, crews: Crews, due: Day) -> Bool {
 pub proof fn goes_out_once(crews: Crews, round: Round, due: Day, day: Day, other: Day) {
   about round.goes_out(crews, due, day), round.goes_out(crews, due, other)
   claim if round.goes_out(crews, due, day) and round.goes_out(crews, due, other) { day == other }
-
-  counts_grow(crews, crews.first_of_week(due), min(day, other) + 1, max(day, other))
 }
 
 pub fn Round.fate(self, crews: Crews, due: Day) -> Fate {

@@ -67,8 +67,6 @@ pub fn Schedule.parse(text: Str) -> Schedule {
   }
 
   for line in choices {
-    invariant every round in rounds { fits_crews(crews, round) }
-
     at = positions.get(unicode.name_key(line.round))
       else fail line.mistake("there's no round named {line.round}")
     line.check(crews, rounds[at])

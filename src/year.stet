@@ -86,7 +86,6 @@ fn Year.checked(number: YearNumber, week_start: Weekday, grids: [Grid]) -> Year 
   for at in 0..12 {
     invariant at <= grids.size and months.size == at
     invariant first == first_of(number, at + 1)
-    invariant every done, month in months { month.grid == grids[done] }
 
     if at >= grids.size or grids[at].month != at + 1 {
       fail BrokenGrid { month: at + 1, fault: :wrong_months }
@@ -165,7 +164,6 @@ pub proof fn each_date_is_shown_once(year: Year, date: time.Date) {
 
   time.day_number_matches_epoch_day(date)
   prove time.epoch_day(date) == month.first + date.day - 1
-  prove date.day <= month.length
   prove shows_days(month.grid, month.first, month.length, year.week_start)
   spec place = (month.first + 3 - Int(year.week_start)).floor_mod(7) + date.day - 1
   prove weeks[place / 7][place % 7].day == date.day
