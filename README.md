@@ -55,13 +55,18 @@ of them to the schedule, and run the command again. After a week's shutdown, the
     move North trash: 2027-08-02 to 2027-07-31
 
 `combine` collects it along with the next pickup. `move` gives it a trip of its own, on any working
-day between the round's trips before and after it. The calendar explains either.
+day between the round's trips before and after it. The calendar explains either. You're also told
+which other days will do. If there are several questions, you can answer them all at once, with any
+mix of the lines and days that you're shown.
 
 The exit code is 1 for a mistake in the schedule, 2 for a wrong command or a file that can't be
 read, 3 if you have a choice to make or change, and 4 if the grids or the output failed.
 
 ## What's proved
-For any rounds, holidays and choices, in the list of trips that a calendar is made from:
+These hold for any rounds, holidays and choices. They're about calls that finish: it isn't proved
+that the program never crashes or runs forever.
+
+**The trips** that a calendar is made from (src/plan.stet, src/crews.stet):
 - Every pickup that's due in the year is on exactly one trip, even if it's delayed into January.
   So is every pickup that's carried into the year from outside it. A round never has two trips on
   one day.
@@ -71,12 +76,32 @@ For any rounds, holidays and choices, in the list of trips that a calendar is ma
 - Every pickup is due on the round's own 7 or 14 day rhythm, whatever happened to earlier ones.
 - A pickup whose delay would reach the next one's usual day goes where the clerk chose. The clerk
   is asked about no other pickup, and a move is only refused for a day off or for being out of order.
-- A day of the year gets a pickup mark exactly when it has a trip.
+- Only pickups near a year can hold it up. Those run from the last one with no clash that's due a
+  full 7 or 14 days before the year, to the first with no clash after it, and further only to take
+  in a move into the year. When the clerk is asked, it's about all of the round's clashes among them.
 
-**Checked on every run:** Python's twelve grids hold each day once, under the right weekday, and each
-takes up where the last left off. It's proved that no grids can skip that check. The check itself is
-only tested.
+**The marks** (src/sheet.stet). Every round gets a sheet. On it, a day is a usual pickup exactly when
+that day's own pickup goes out on it, a moved one exactly when another day's does, and a holiday
+exactly when it's listed as one. The proof stops at the sheet: drawing its marks is only tested.
 
-**Only tested:** reading the schedule, converting between dates and day counts, drawing the marks in
-the grids, the explanations, and the days that are offered for a move. One test reads the printed
-calendars of made-up towns back, for two years running, and compares them with a separate model.
+**The answers on offer** (src/offers.stet). If each of a round's questions is answered by combining,
+by the offered move or by any working day in its range, the round's trips for that year are made,
+with nothing more asked or refused. The proof is about the days, and not the lines that show them.
+That a day is offered whenever one is free, and that it's the nearest, is only tested.
+
+**The grids** (src/year.stet). Python's are checked on every run, and it's proved that the check
+passes exactly the right ones. So in any year that's printed from, each month holds each of its
+dates once, in order and under its real weekday, and takes up where the last left off. The calendar
+that they're held to is the one in Stet's standard library. That Python's grids pass is only tested.
+
+**The schedule** (src/schedule.stet). In one that's accepted, each round is due on a day that crews
+work, and each choice settles a clash. That it says what the clerk wrote is only tested.
+
+## What's only tested
+Reading the schedule, writing dates, laying out the page, the count of collection days, the
+explanations, wording and gathering the questions, the warnings and the exit codes. Generated tests
+run made-up towns of up to three rounds through the whole program, against a separate model:
+- src/model.tests reads two years' printed calendars back, and checks every date, weekday, mark and
+  count, and each explanation's dates and holidays.
+- src/clerk.tests checks each question's holidays, offered day and range. It answers them in mixes,
+  some now and some later, and tries each day of each range by itself.
