@@ -98,6 +98,24 @@ test "two pickups are never told that the same day will do" with scenarios {
   })
 }
 
+test "a pickup whose last free day is offered above is still told of it" with scenarios {
+  var schedule = "crews work: Mon Tue Wed Thu Fri Sat\nround A: every Monday"
+  for day in 2..=14 { schedule += "\nholiday 2027-08-{day.zero_pad(2)}: Off" }
+  with_schedule(schedule, () => {
+    first_answer = each("combine A: 2027-08-02", "move A: 2027-08-02 to 2027-07-30")
+    write_file("town", "{schedule}\n{first_answer}\nmove A: 2027-08-09 to 2027-07-31")
+    expect run_command("town 2027").exit_code == 0
+
+    write_file("town", schedule)
+    expect run_command("town 2027").stderr.ends_with("""
+          combine A: 2027-08-09
+      The moves offered above leave no day for a trip of its own. It can be moved to
+      2027-07-31 only if the round's earlier pickups are combined or go out before then.
+
+      """)
+  })
+}
+
 test "a move isn't offered to a date that a schedule can't name" with scenarios {
   schedule = "crews work: Mon Tue\nround A: every Mon\nholiday 0001-01-01: X\nholiday 0001-01-02: X"
   with_schedule(schedule, () => {
