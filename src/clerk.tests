@@ -79,6 +79,14 @@ fn check_offers(town: Town, take answers: Answers, questions: [Question]) {
   }
 }
 
+// Only the lines that the clerk has really added can use up a pickup's last day.
+fn check_none_is_hidden(town: Town, answers: Answers, questions: [Question]) {
+  for question in questions {
+    free = free_days(town, answers, question.route, question.due)
+    expect question.days.is_empty() == free.is_empty()
+  }
+}
+
 fn line_for(question: Question, reply: Reply) -> Text {
   offered = question.move_line else return question.combine_line
   days = question.days
@@ -102,6 +110,7 @@ test "any mix of the answers on offer is accepted" (town: Town, replies: Replies
     var schedule = town.schedule(), answers = Answers(), questions = ask(town, schedule), turn = 0
     while not questions.is_empty() {
       check_offers(town, answers, questions)
+      check_none_is_hidden(town, answers, questions)
       var put_off = List<Question>()
       for at, question in questions {
         reply = replies[turn % replies.size]

@@ -5,6 +5,7 @@ import ./crews { Crews }
 import ./days { Day, YearNumber, date_of }
 import ./plan { Problem, Span, trips_around }
 import ./rounds { Round }
+import ./year { first_of }
 
 // Any open day from `first` to `last` would do for a trip, and `nearest` is the one to suggest.
 pub data Room { first: Day, nearest: Day, last: Day }
@@ -61,9 +62,31 @@ pub proof fn any_mix_is_accepted(crews: Crews, round: Round, span: Span, answere
   }
 }
 
+// Whether a trip on `day` would be on or past another pickup's, and so out of its turn.
+spec fn is_out_of_turn(crews: Crews, round: Round, due: Day, day: Day) -> Bool {
+  any other: Day {
+    any other_day: Day {
+      round.goes_out(crews, other, other_day)
+        and (other < due and day <= other_day or due < other and other_day <= day)
+    }
+  }
+}
+
+// Whether every working day that a schedule can name would be refused for this pickup.
+spec fn has_no_day(crews: Crews, round: Round, due: Day) -> Bool {
+  every day in first_of(1, 1)..first_of(9999, 1) {
+    if crews.can_collect_on(day) { is_out_of_turn(crews, round, due, day) }
+  }
+}
+
 // No two offers share a day, so the clerk can answer each one without looking at the others.
 pub fn offers_for(crews: Crews, round: Round, dues: [Day]) -> List<Offer> {
   claim are_sound(crews, round, dues, result)
+
+  // The clerk is never told that there's no day left while there is one.
+  claim every offer in result {
+    if offer.room is none and round.is_due(offer.due) { has_no_day(crews, round, offer.due) }
+  }
 
   var offers = List<Offer>(), promised = Int.min_value()
   for at, due in dues {
