@@ -31,6 +31,8 @@
   Each offer leaves room for the ones above it, so any mix of the offered lines can be added at once.
 - So can any mix of the days that are said to do. If the round's next question is about the same gap
   between two trips, a range stops at the offered day, and the days after it go to that question.
+- If the offers above take all of a pickup's days, it gets no `move` line. The clerk is told of the
+  last such day, and what it depends on. "No working day left" means that no move would be accepted.
 - A pickup that's moved to its own usual day is marked as a usual one, and isn't explained.
 - A `combine` or `move` line that settles no clash is a mistake, whatever its year.
 - So is a second line for the same round, holiday date, pickup or setting. Only the first mistake

@@ -86,8 +86,10 @@ exactly when it's listed as one. The proof stops at the sheet: drawing its marks
 
 **The answers on offer** (src/offers.stet). If each of a round's questions is answered by combining,
 by the offered move or by any working day in its range, the round's trips for that year are made,
-with nothing more asked or refused. The proof is about the days, and not the lines that show them.
-That a day is offered whenever one is free, and that it's the nearest, is only tested.
+with nothing more asked or refused. A pickup is said to have no working day left only if each one
+would be on or past another of the round's trips. The proofs are about the days, and not the lines
+that show them. It's only tested that the offered day is the nearest, that a `move` line is shown
+unless the offers above take every day, and that the day which is then named can be used.
 
 **The grids** (src/year.stet). Python's are checked on every run, and it's proved that the check
 passes exactly the right ones. So in any year that's printed from, each month holds each of its

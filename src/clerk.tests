@@ -11,6 +11,7 @@ data Question {
   combine_line: Text,
   move_line: Text?,
   days: List<Date>,  // the working days that it says will do, or else just the offered one
+  spare_day: Date?,  // the one that it can have if the pickups above leave it free
 }
 
 type Reply = combine | offered_move | first_day | last_day | some_day(u8) | not_yet
@@ -27,8 +28,13 @@ fn read_question(town: Town, text: Str) -> Question {
   expect cause
     == "That's due {spelled(plus(due, route.period))}, and the delay is from {town.blame(route, due)}."
 
+  var spare_day: Date? = none
   (move_line, days): (Text?, List<Date>) = match text.lines()[4..] {
     ["There's no working day left for a trip of its own."] => (none, [])
+    [first_line, line] if first_line.starts_with("The moves offered above") => {
+      spare_day = dates_in(line)[0]
+      (none, [])
+    }
     [_, line] => (copy line, [dates_in(line)[1]])
     [_, line, range] => {
       [first, last] = dates_in(range) else panic("a range has two ends")
@@ -38,7 +44,7 @@ fn read_question(town: Town, text: Str) -> Question {
     else => panic("a question ends in one of those ways")
   }
 
-  Question { route, due, combine_line, move_line, days }
+  Question { route, due, combine_line, move_line, days, spare_day }
 }
 
 // Returns no questions if the calendars were printed.
@@ -83,7 +89,8 @@ fn check_offers(town: Town, take answers: Answers, questions: [Question]) {
 fn check_none_is_hidden(town: Town, answers: Answers, questions: [Question]) {
   for question in questions {
     free = free_days(town, answers, question.route, question.due)
-    expect question.days.is_empty() == free.is_empty()
+    expect (question.days.is_empty() and question.spare_day is none) == free.is_empty()
+    if question.spare_day is some(day) { expect day == free.last() }
   }
 }
 
@@ -143,6 +150,20 @@ test "each day that's said to do is accepted by itself" (town: Town) with scenar
         line = "move {question.route.name}: {question.due} to {day}"
         expect subjects(ask(town, "{schedule}\n{line}")) == others
       }
+    }
+  })
+}
+
+test "a day that's offered above is accepted if the pickups above leave it" (town: Town)
+    with scenarios {
+  scenarios.run(main.main, autostart: false, () => {
+    schedule = town.schedule()
+    questions = ask(town, schedule)
+    for at, question in questions {
+      day = question.spare_day else continue
+      above = questions[..at].map(earlier => earlier.combine_line).join("\n")
+      line = "move {question.route.name}: {question.due} to {day}"
+      expect subjects(ask(town, "{schedule}\n{above}\n{line}")) == subjects(questions[at + 1..])
     }
   })
 }

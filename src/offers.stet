@@ -10,12 +10,17 @@ import ./year { first_of }
 // Any open day from `first` to `last` would do for a trip, and `nearest` is the one to suggest.
 pub data Room { first: Day, nearest: Day, last: Day }
 
-// The room is none if there's no day left, and then the pickup can only be combined.
-pub data Offer { due: Day, room: Room? }
+// Where a pickup could have a trip of its own.
+pub type Opening =
+  | room(Room)
+  | offered_above(Day)  // It can have this day, but an earlier pickup has been offered it too.
+  | no_day
 
-// Whether the clerk was told that this pickup may be moved to `day`.
+pub data Offer { due: Day, opening: Opening }
+
+// Whether the clerk was told that this pickup may be moved to `day`, whatever else they choose.
 spec fn Offer.allows(self, crews: Crews, day: Day) -> Bool {
-  @room is some(room)
+  @opening is :room(room)
     and (day == room.nearest or room.first <= day <= room.last and crews.can_collect_on(day))
 }
 
@@ -79,27 +84,35 @@ spec fn has_no_day(crews: Crews, round: Round, due: Day) -> Bool {
   }
 }
 
-// No two offers share a day, so the clerk can answer each one without looking at the others.
+// No two rooms share a day, so the clerk can answer each one without looking at the others.
 pub fn offers_for(crews: Crews, round: Round, dues: [Day]) -> List<Offer> {
   claim are_sound(crews, round, dues, result)
 
   // The clerk is never told that there's no day left while there is one.
   claim every offer in result {
-    if offer.room is none and round.is_due(offer.due) { has_no_day(crews, round, offer.due) }
+    if offer.opening is :no_day and round.is_due(offer.due) { has_no_day(crews, round, offer.due) }
   }
 
   var offers = List<Offer>(), promised = Int.min_value()
   for at, due in dues {
     invariant every offer in offers {
-      if offer.room is some(room) { room.last <= promised }
+      if offer.opening is :room(room) { room.last <= promised }
     }
 
     (_, before) = nearest_trip(crews, round, due, -round.period())
     (due_after, after) = nearest_trip(crews, round, due, round.period())
     shares_gap = dues.get(at + 1) is some(next) and next < due_after
-    room = room_between(crews, max(before, promised), after, due, shares_gap)
-    if room is some(found) { promised = found.last }
-    offers.push(Offer { due, room })
+    opening: Opening = match room_between(crews, max(before, promised), after, due, shares_gap) {
+      some(room) => :room(room)
+      none => if free_days(crews, before, after).last() is some(day) {
+        :offered_above(day)
+      } else {
+        :no_day
+      }
+    }
+
+    if opening is :room(room) { promised = room.last }
+    offers.push(Offer { due, opening })
   }
 
   offers
@@ -119,6 +132,10 @@ fn room_between(crews: Crews, before: Day, after: Day, due: Day, shares_gap: Boo
 // Returns the open days between these two, if a schedule can name them.
 fn free_days(crews: Crews, before: Day, after: Day) -> List<Day> {
   claim every day in result { before < day < after and crews.can_collect_on(day) }
+  claim every day in before + 1..after {
+    if crews.can_collect_on(day) and first_of(1, 1) <= day < first_of(9999, 1) { result.has(day) }
+  }
+
   claim every j in 0..result.size {
     every i in 0..j { result[i] < result[j] }
   }
@@ -136,6 +153,8 @@ fn free_days(crews: Crews, before: Day, after: Day) -> List<Day> {
 fn nearest_trip(crews: Crews, round: Round, from: Day, step: Int) -> (Day, Day) {
   proved require step == round.period() or step == -round.period()
 
+  claim if round.is_due(from) { round.goes_out(crews, result.0, result.1) }
+  claim if step < 0 { result.0 < from } else { from < result.0 }
   claim every stretch: Span {
     if surrounds(stretch, crews, round, from) {
       every other in stretch.first..=stretch.last {

@@ -38,11 +38,19 @@ fn question(crews: Crews, round: Round, offer: Offer) -> Text {
         combine {round.name}: {date_of(due)}
     """
 
-  room = offer.room else return text + "\nThere's no working day left for a trip of its own."
-  text += "\nOr to give it a trip of its own, add this one:"
-  text += "\n    move {round.name}: {date_of(due)} to {date_of(room.nearest)}"
-  if room.first < room.last {
-    text += "\nAny working day from {date_of(room.first)} to {date_of(room.last)} will do."
+  match offer.opening {
+    :room(room) => {
+      text += "\nOr to give it a trip of its own, add this one:"
+      text += "\n    move {round.name}: {date_of(due)} to {date_of(room.nearest)}"
+      if room.first < room.last {
+        text += "\nAny working day from {date_of(room.first)} to {date_of(room.last)} will do."
+      }
+    }
+    :offered_above(day) => {
+      text += "\nThe moves offered above leave no day for a trip of its own. It can be moved to"
+      text += "\n{date_of(day)} only if the round's earlier pickups are combined or go out before then."
+    }
+    :no_day => text += "\nThere's no working day left for a trip of its own."
   }
 
   text

@@ -25,7 +25,7 @@ spec fn fits(room: Room, stretch: Span, crews: Crews, round: Round, due: Day) ->
 }
 
 spec fn is_sound(crews: Crews, round: Round, offer: Offer) -> Bool {
-  if offer.room is some(room) {
+  if offer.opening is :room(room) {
     room.first <= room.nearest <= room.last
       and crews.can_collect_on(room.nearest)
       and every stretch: Span {
@@ -39,7 +39,7 @@ spec fn is_sound(crews: Crews, round: Round, offer: Offer) -> Bool {
 spec fn are_apart(offers: [Offer]) -> Bool {
   every j in 0..offers.size {
     every i in 0..j {
-      if offers[i].room is some(above) and offers[j].room is some(below) {
+      if offers[i].opening is :room(above) and offers[j].opening is :room(below) {
         above.last < below.first
       }
     }
@@ -85,7 +85,9 @@ proof fn answers_settle(
 
   prove every one in offers {
     every other in offers {
-      if one.due < other.due and one.room is some(a) and other.room is some(b) { a.last < b.first }
+      if one.due < other.due and one.opening is :room(a) and other.opening is :room(b) {
+        a.last < b.first
+      }
     }
   }
 }
