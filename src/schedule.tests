@@ -17,6 +17,12 @@ test "a schedule from Notepad, with its lines in any order" {
   }
 }
 
+test "a comment that ends in a lone carriage return doesn't hide the next line" {
+  expect Schedule.parse(
+    "{one_clash}\n# Winter\rholiday 2027-02-15: Presidents' Day"
+  ) fails Mistake { line_number: 4, message: "the line has a control character in it" }
+}
+
 test "a choice finds its round, however the name is capitalized" {
   schedule = Schedule.parse("combine TRASH: 2027-01-18\n{one_clash}")
   expect schedule.rounds[0].choices.get(on("2027-01-18")) == :combine
