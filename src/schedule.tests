@@ -23,6 +23,45 @@ test "a comment that ends in a lone carriage return doesn't hide the next line" 
   ) fails Mistake { line_number: 4, message: "the line has a control character in it" }
 }
 
+// Everything that Unicode counts as the end of a line.
+table Ending          | text: Str {
+  lf                  | "\n"
+  cr_lf               | "\r\n"
+  cr                  | "\r"
+  vertical_tab        | "\x0b"
+  form_feed           | "\x0c"
+  next_line           | "\u{85}"
+  line_separator      | "\u{2028}"
+  paragraph_separator | "\u{2029}"
+}
+
+table Filler       | text: Str {
+  blank            | ""
+  comment          | "# Winter"
+  indented_comment | "\t#\tcopied from the council's \u{200e}list"
+}
+
+test "no line is lost, however the ones before it end" (extras: List<(u8, Filler, Ending)>) {
+  wanted = "{one_clash}\ntown: Elm\nweek starts: Sun\ncombine Trash: 2027-01-18"
+  lines = wanted.lines()
+  var text = ""
+  for at, line in lines {
+    for (place, filler, ending) in extras {
+      if Int(place) % lines.size == at { text += "{filler.text}{ending.text}" }
+    }
+
+    text += "{line}\n"
+  }
+
+  schedule = Schedule.parse(text) catch e {
+    expect e.message == "the line has a control character in it"
+    expect extras.any(extra => extra.2 is not :lf | :cr_lf)
+    return
+  }
+
+  expect schedule == Schedule.parse(wanted)
+}
+
 test "a choice finds its round, however the name is capitalized" {
   schedule = Schedule.parse("combine TRASH: 2027-01-18\n{one_clash}")
   expect schedule.rounds[0].choices.get(on("2027-01-18")) == :combine
