@@ -37,6 +37,7 @@
 - A `combine` or `move` line that settles no clash is a mistake, whatever its year.
 - So is a second line for the same round, holiday date, pickup or setting. Only the first mistake
   that's found is reported.
+- Lines end in LF or CR LF. Any other line break inside a line is a mistake, even in a comment.
 - A round has one weekday, which has to be one that crews work. Twice a week is two rounds.
 - Round names are compared without regard to case, and can't contain a colon.
 - Dates are in the years 1 to 9998: Python has no year 0, and a delay needs the year after.

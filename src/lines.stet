@@ -20,10 +20,14 @@ pub fn parse(raw: Str) -> Line {
 
   spaced = raw.replace("\t", " ")
   line = unicode.trim(spaced)
-  if line.is_empty() or line.starts_with("#") { return :blank }
-  if line.chars.any(char => char.is_unsafe_to_print()) {
+
+  // A comment is never printed, but it mustn't take in what an editor shows as the next line.
+  is_comment = line.starts_with("#")
+  if line.chars.any(char => ends_a_line(char) or not is_comment and char.is_unsafe_to_print()) {
     fail BadLine { message: "the line has a control character in it" }
   }
+
+  if line.is_empty() or is_comment { return :blank }
 
   (head, some(rest)) = line.cut(':') else fail unknown_line()
   value = unicode.trim(rest)
@@ -45,6 +49,8 @@ pub fn parse(raw: Str) -> Line {
     else => fail unknown_line()
   }
 }
+
+fn ends_a_line(char: Char) -> Bool { char is '\n'..='\r' | '\u{85}' | '\u{2028}' | '\u{2029}' }
 
 fn unknown_line() -> BadLine {
   expected(
