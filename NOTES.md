@@ -11,6 +11,13 @@
   even if that one is delayed too. That errs toward asking the clerk.
 - **What may the clerk choose?** To combine the pickup with the next one, or to move it to another
   day. Skipping it isn't offered, since no pickup may vanish.
+- **Should each pickup in a long shutdown be offered a day?** We offer the first its nearest day,
+  such as the Saturday before, even if that leaves the next with no `move` line. Offering Friday and
+  Saturday would give both a line, but would send the crew out on two days running.
+- **When does a year's list of holidays look forgotten?** We warn only if it's empty. But last
+  year's schedule already lists this New Year's Day, so reusing it gives no warning about this year,
+  as with the example town in 2028. We could also warn if all of a year's holidays are in January,
+  or all in December, which would nag a town that really has no others.
 
 ## Rules that must always hold
 1. No pickup vanishes or appears twice, even if holidays fall back to back or a delay crosses into

@@ -42,7 +42,8 @@ It's a text file, with its lines in any order. A line that starts with `#` is a 
   the grids' first column and where a week's delays stop.
 - For an alternate-week round, give any one of its usual days. The line stays right in every year.
 - List each holiday on the day that crews take off. Delays cross New Year, so include the December
-  before and the January after. You're warned if one of the three years has no holidays.
+  before and the January after. You're warned if one of the three years has no holidays at all.
+  One is enough to silence that, so check that the year's own list is complete.
 
 A holiday pushes its own day's rounds, and those later in that week, back by one working day. What
 doesn't fit in the week is collected at the start of the next, whose own rounds aren't held up.
@@ -60,7 +61,8 @@ which other days will do. If there are several questions, you can answer them al
 mix of the lines and days that you're shown.
 
 The exit code is 1 for a mistake in the schedule, 2 for a wrong command or a file that can't be
-read, 3 if you have a choice to make or change, and 4 if the grids or the output failed.
+read, 3 if you have a choice to make or change, and 4 if the grids or the output failed. It's also
+2 if the program was copied without its folder, and 141 if its output's reader went away.
 
 ## What's proved
 These hold for any rounds, holidays and choices. They're about calls that finish: it isn't proved
@@ -71,18 +73,21 @@ that the program never crashes or runs forever.
   So is every pickup that's carried into the year from outside it. A round never has two trips on
   one day.
 - No trip is on a holiday, or on a day when crews don't work.
-- The work of a week's nth workday is done on the nth day that crews are out, counting from that
-  week's start. So a week's rounds keep their order, and none is late without a holiday in its week.
+- Unless the clerk has to choose, the work of a week's nth workday is done on the nth day that crews
+  are out, counting from that week's start. So a week's rounds keep their order, and none is late
+  without a holiday in its week.
 - Every pickup is due on the round's own 7 or 14 day rhythm, whatever happened to earlier ones.
 - A pickup whose delay would reach the next one's usual day goes where the clerk chose. The clerk
   is asked about no other pickup, and a move is only refused for a day off or for being out of order.
 - Only pickups near a year can hold it up. Those run from the last one with no clash that's due a
   full 7 or 14 days before the year, to the first with no clash after it, and further only to take
   in a move into the year. When the clerk is asked, it's about all of the round's clashes among them.
+  A mistake in the schedule, such as a choice that settles no clash, holds up every year.
 
 **The marks** (src/sheet.stet). Every round gets a sheet. On it, a day is a usual pickup exactly when
-that day's own pickup goes out on it, a moved one exactly when another day's does, and a holiday
-exactly when it's listed as one. The proof stops at the sheet: drawing its marks is only tested.
+that day's own trip is made on it, a moved one exactly when another day's trip is, and a holiday
+exactly when it's listed as one. A combined pickup has no trip, and so no mark, of its own. The
+proof stops at the sheet: drawing its marks is only tested.
 
 **The answers on offer** (src/offers.stet). If each of a round's questions is answered by combining,
 by the offered move or by any working day in its range, the round's trips for that year are made,
@@ -106,4 +111,4 @@ run made-up towns of up to three rounds through the whole program, against a sep
 - src/model.tests reads two years' printed calendars back, and checks every date, weekday, mark and
   count, and each explanation's dates and holidays.
 - src/clerk.tests checks each question's holidays, offered day and range. It answers them in mixes,
-  some now and some later, and tries each day of each range by itself.
+  some now and some later, and tries by itself each day that a question names.
