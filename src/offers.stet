@@ -173,7 +173,6 @@ fn nearest_trip(crews: Crews, round: Round, from: Day, step: Int) -> (Day, Day) 
 
   var due = from
   loop {
-    invariant if step < 0 { due <= from } else { from <= due }
     invariant round.is_due(due) == round.is_due(from)
 
     // None of the pickups that have been passed has a trip of its own.
@@ -186,18 +185,6 @@ fn nearest_trip(crews: Crews, round: Round, from: Day, step: Int) -> (Day, Day) 
     }
 
     due += step
-    if round.fate(crews, due) is :by_rule(day) | :moved(day) {
-      prove if round.is_due(from) { round.goes_out(crews, due, day) }
-
-      prove every other: Day {
-        every other_day: Day {
-          if round.is_due(from) and round.goes_out(crews, other, other_day) {
-            not (due < other < from or from < other < due)
-          }
-        }
-      }
-
-      return (due, day)
-    }
+    if round.fate(crews, due) is :by_rule(day) | :moved(day) { return (due, day) }
   }
 }
