@@ -1,23 +1,7 @@
 # Notes
 
 ## Open questions about the spec
-- **What if a delay spills past the end of the week?** With Thursday and Friday off, Friday's
-  round reaches Monday. The spec carries a delay "through the rest of the week", so the new week
-  starts afresh: Monday's rounds stay on Monday, and share the day with Friday's. Pushing Monday's
-  back too would never end in a town with no spare day.
-- **Does a holiday delay a week in which no round falls on it?** We say yes, if crews would have
-  worked that day. Residents can then learn one rule, and adding a round never changes another.
-- **When does a delay "run into" the next pickup?** We say when it reaches that pickup's usual day,
-  even if that one is delayed too. That errs toward asking the clerk.
-- **What may the clerk choose?** To combine the pickup with the next one, or to move it to another
-  day. Skipping it isn't offered, since no pickup may vanish.
-- **Should each pickup in a long shutdown be offered a day?** We offer the first its nearest day,
-  such as the Saturday before, even if that leaves the next with no `move` line. Offering Friday and
-  Saturday would give both a line, but would send the crew out on two days running.
-- **When does a year's list of holidays look forgotten?** We warn only if it's empty. But last
-  year's schedule already lists this New Year's Day, so reusing it gives no warning about this year,
-  as with the example town in 2028. We could also warn if all of a year's holidays are in January,
-  or all in December, which would nag a town that really has no others.
+None.
 
 ## Rules that must always hold
 1. No pickup vanishes or appears twice, even if holidays fall back to back or a delay crosses into
@@ -28,8 +12,18 @@
 4. A delay never changes a round's rhythm, so recycling weeks never flip.
 5. If a delay would run into the round's next pickup, the clerk chooses, and the program never does.
 6. No calendar is printed from month grids whose dates or weekdays skip or repeat.
+7. If a year's listed holidays are all in January, or all in December, its calendars never come
+   without a warning.
 
 ## Other rules
+- A delay that spills past the end of the week shares a day with the next week's rounds. With
+  Thursday and Friday off, Friday's round may reach Monday, and Monday's own rounds stay on Monday.
+- A holiday on any day that crews work delays its week, even if no round falls on it.
+- A delay runs into the next pickup when it reaches that pickup's usual day, even if that one is
+  delayed too.
+- The clerk may combine such a pickup with the next one, or move it to another day, but not skip it.
+- In a long shutdown the first pickup is offered its nearest day, even if the next then has no
+  `move` line.
 - A pickup that crosses New Year is marked and counted only on the calendar of the year in which
   it's collected. Both years' calendars explain it.
 - The clerk is asked about clashes in the year, and those next to it that could carry a pickup into
