@@ -1,0 +1,101 @@
+// Runs the real main on schedules whose lists of holidays may be incomplete.
+import server/scenarios { CommandResult, run_command }
+import ./main
+
+const maple_falls: [u8] = embed "../examples/maple-falls.txt"
+const reused_2026: [u8] = embed "../test/elm/reused-2026.out"
+const reused_2028: [u8] = embed "../test/elm/reused-2028.out"
+const january_2028: [u8] = embed "../test/elm/january-2028.out"
+const winter_2027: [u8] = embed "../test/elm/winter-2027.out"
+
+const elm = "town: Elm\ncrews work: Mon Tue Wed Thu Fri Sat\nweek starts: Sunday"
+
+fn with_schedule(schedule: [u8], scene: fn()) {
+  scenarios.run(main.main, autostart: false, files: [("town", schedule)], scene)
+}
+
+test "the example town is warned about 2028 if it reuses 2027's schedule" with scenarios {
+  with_schedule(maple_falls, () => {
+    result = run_command("town 2028")
+    expect result.exit_code == 0 and result.stdout.contains("North trash, 2028")
+    expect result.stderr.lines().map(line => line.trim_prefix("pickups: warning: ")) == [
+      "the only holidays listed for 2028 are in January. If it has others, their delays are missing.",
+      "no holidays are listed for 2029. If it has any, a delay into its January may be wrong.",
+    ]
+  })
+}
+
+test "a schedule that's reused for the year after or before still gives calendars" with scenarios {
+  schedule = """
+    {elm}
+    round South trash: every Friday
+    holiday 2026-12-25: Christmas Day
+    holiday 2027-01-01: New Year's Day
+    holiday 2027-05-31: Memorial Day
+    holiday 2027-11-25: Thanksgiving
+    holiday 2027-12-25: Christmas Day
+    holiday 2028-01-01: New Year's Day
+    """
+
+  with_schedule(schedule, () => {
+    expect run_command("town 2028") == CommandResult {
+      stdout: reused_2028.utf8_lossy(),
+      stderr: only_in(2028, "January") + none_after(2029),
+    }
+
+    expect run_command("town 2026") == CommandResult {
+      stdout: reused_2026.utf8_lossy(),
+      stderr: none_before(2025) + only_in(2026, "December"),
+    }
+  })
+}
+
+test "several holidays that are all in January are warned of" with scenarios {
+  schedule = """
+    {elm}
+    round North recycling: every other Monday including 2027-01-04
+    holiday 2027-12-24: Christmas Eve
+    holiday 2028-01-03: New Year's Day (observed)
+    holiday 2028-01-31: Founders' Day
+    holiday 2029-01-01: New Year's Day
+    """
+
+  with_schedule(schedule, () => {
+    expect run_command("town 2028")
+      == CommandResult { stdout: january_2028.utf8_lossy(), stderr: only_in(2028, "January") }
+  })
+}
+
+test "a year with holidays in both January and December isn't warned of" with scenarios {
+  schedule = """
+    {elm}
+    round South trash: every Friday
+    holiday 2026-12-25: Christmas Day
+    holiday 2027-01-01: New Year's Day
+    holiday 2027-12-25: Christmas Day
+    holiday 2028-01-01: New Year's Day
+    """
+
+  with_schedule(schedule, () => {
+    expect run_command("town 2027")
+      == CommandResult { stdout: winter_2027.utf8_lossy(), stderr: "" }
+  })
+}
+
+fn warning(message: Str) -> Text { "pickups: warning: {message}.\n" }
+
+fn only_in(year: Int, month: Str) -> Text {
+  warning(
+    "the only holidays listed for {year} are in {month}. If it has others, their delays are missing"
+  )
+}
+
+fn none_before(year: Int) -> Text {
+  warning(
+    "no holidays are listed for {year}. If it has any, a delay from its December may be missing"
+  )
+}
+
+fn none_after(year: Int) -> Text {
+  warning("no holidays are listed for {year}. If it has any, a delay into its January may be wrong")
+}
