@@ -86,7 +86,9 @@ fn run(options: Options) {
   schedule = read_schedule(options.schedule)
   year = load_year(options.year, schedule)
   sheets = make_sheets(schedule, year)
-  for warning in schedule.warnings(year.number) { io.print_error("pickups: warning: {warning}.") }
+  for warning in schedule.warnings(year.number) {
+    io.print_error("pickups: warning: {warning.message(year.number)}.")
+  }
 
   output = text_layout.calendars(schedule.town, year, sheets)
   io.with_stdout(print => print(output)) catch e {

@@ -1,4 +1,5 @@
 // The clerk's schedule: its lines, in any order, put together and checked against one another.
+import time
 import unicode
 import ./crews { Crews }
 import ./days { Day, Weekday, date_of, weekday_of }
@@ -76,24 +77,44 @@ pub fn Schedule.parse(text: Str) -> Schedule {
   Schedule { town, crews, rounds }
 }
 
+// A year whose list of holidays looks forgotten.
+pub data Warning { year: Int }
+
+// Whether every holiday that's listed for the year is in this month, as is true if it has none.
+spec fn Schedule.lists_only(self, year: Int, month: Int) -> Bool {
+  every day, _ in @crews.holidays {
+    if time.date_of_epoch_day(day).year == year { time.date_of_epoch_day(day).month == month }
+  }
+}
+
 // Delays cross New Year, so a year's calendar depends on three years' holidays. A year that has
 // none is more likely forgotten than free of them.
-pub fn Schedule.warnings(self, year: Int) -> List<Text> {
+pub fn Schedule.warnings(self, year: Int) -> List<Warning> {
+  // The year itself is warned of exactly when another year's schedule could account for its list.
+  claim (any warning in result { warning.year == year })
+    == (@lists_only(year, 1) or @lists_only(year, 12))
+
   var listed = Set<Int>()
   for day, _ in @crews.holidays { listed.add(date_of(day).year) }
 
-  var warnings = List<Text>()
-  for (other, harm) in [
-    (year - 1, "a delay from its December may be missing"),
-    (year, "their delays are missing"),
-    (year + 1, "a delay into its January may be wrong"),
-  ] {
-    if not listed.has(other) {
-      warnings.push("no holidays are listed for {other}. If it has any, {harm}")
-    }
+  var warnings = List<Warning>()
+  for other in year - 1..=year + 1 {
+    if not listed.has(other) { warnings.push(Warning { year: other }) }
   }
 
   warnings
+}
+
+pub fn Warning.message(self, printed_year: Int) -> Text {
+  harm = if @year < printed_year {
+    "a delay from its December may be missing"
+  } else if @year > printed_year {
+    "a delay into its January may be wrong"
+  } else {
+    "their delays are missing"
+  }
+
+  "no holidays are listed for {@year}. If it has any, {harm}"
 }
 
 // What a line gives. No two lines may give the same thing, since one of them would be ignored.

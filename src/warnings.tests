@@ -1,4 +1,5 @@
 // Runs the real main on schedules whose lists of holidays may be incomplete.
+import time { Date }
 import server/scenarios { CommandResult, run_command }
 import ./main
 
@@ -79,6 +80,55 @@ test "a year with holidays in both January and December isn't warned of" with sc
   with_schedule(schedule, () => {
     expect run_command("town 2027")
       == CommandResult { stdout: winter_2027.utf8_lossy(), stderr: "" }
+  })
+}
+
+// Holidays are drawn from these, so that a year's are often all in one month.
+table Place     | month: Int | day: Int {
+  new_year      | 1          | 1
+  january_end   | 1          | 31
+  february      | 2          | 1
+  summer        | 7          | 4
+  november      | 11         | 30
+  december      | 12         | 1
+  new_years_eve | 12         | 31
+}
+
+type Year = Int where 1 <= it <= 9998
+type YearsAway = Int where -2 <= it <= 2
+data Holiday { years_away: YearsAway, place: Place }
+
+fn expected_warnings(dates: [Date], year: Int) -> Text {
+  var text = ""
+  if not dates.any(date => date.year == year - 1) { text += none_before(year - 1) }
+
+  own = dates.filter(date => date.year == year)
+  if own.is_empty() {
+    text += warning("no holidays are listed for {year}. If it has any, their delays are missing")
+  } else if own.all(date => date.month == 1) {
+    text += only_in(year, "January")
+  } else if own.all(date => date.month == 12) {
+    text += only_in(year, "December")
+  }
+
+  if not dates.any(date => date.year == year + 1) { text += none_after(year + 1) }
+  text
+}
+
+// Some of the holidays fall on days when crews don't work, and they count all the same.
+test "the warnings agree with a model" (year: Year, holidays: List<Holiday>) with scenarios {
+  var schedule = "crews work: Mon Tue Wed Thu\nround A: every Monday", dates = List<Date>()
+  for holiday in holidays {
+    listed_year = Year.of(year + holiday.years_away) else continue
+    date = Date.of(listed_year, holiday.place.month, holiday.place.day) else panic("that's a date")
+    dates.push_unique(date)
+  }
+
+  for date in dates { schedule += "\nholiday {date}: Off" }
+  with_schedule(schedule, () => {
+    result = run_command("town {year}")
+    expect result.exit_code == 0 and result.stdout.starts_with("A, {year}\n")
+    expect result.stderr == expected_warnings(dates, year)
   })
 }
 
