@@ -43,7 +43,9 @@ It's a text file, with its lines in any order. A line that starts with `#` is a 
 - For an alternate-week round, give any one of its usual days. The line stays right in every year.
 - List each holiday on the day that crews take off. Delays cross New Year, so include the December
   before and the January after. You're warned if one of the three years has no holidays at all.
-  One is enough to silence that, so check that the year's own list is complete.
+- You're also warned if YEAR's own holidays are all in January, or all in December, as happens when
+  another year's schedule is reused. If your town's really are, ignore the warning. A list that's
+  incomplete in any other way isn't noticed, so check it yourself.
 
 A holiday pushes its own day's rounds, and those later in that week, back by one working day. What
 doesn't fit in the week is collected at the start of the next, whose own rounds aren't held up.

@@ -78,7 +78,10 @@ pub fn Schedule.parse(text: Str) -> Schedule {
 }
 
 // A year whose list of holidays looks forgotten.
-pub data Warning { year: Int }
+pub data Warning {
+  year: Int,
+  only_month: time.Month?,  // the month that all of its holidays are in, unless it has none
+}
 
 // Whether every holiday that's listed for the year is in this month, as is true if it has none.
 spec fn Schedule.lists_only(self, year: Int, month: Int) -> Bool {
@@ -88,21 +91,42 @@ spec fn Schedule.lists_only(self, year: Int, month: Int) -> Bool {
 }
 
 // Delays cross New Year, so a year's calendar depends on three years' holidays. A year that has
-// none is more likely forgotten than free of them.
+// none is more likely forgotten than free of them. So is the year itself if it has only January's
+// or only December's, which the schedule for the year before or after would list.
 pub fn Schedule.warnings(self, year: Int) -> List<Warning> {
   // The year itself is warned of exactly when another year's schedule could account for its list.
   claim (any warning in result { warning.year == year })
     == (@lists_only(year, 1) or @lists_only(year, 12))
 
-  var listed = Set<Int>()
-  for day, _ in @crews.holidays { listed.add(date_of(day).year) }
-
   var warnings = List<Warning>()
-  for other in year - 1..=year + 1 {
-    if not listed.has(other) { warnings.push(Warning { year: other }) }
+  for other in year - 1..year + 2 {
+    invariant (any warning in warnings { warning.year == year })
+      == (other > year and (@lists_only(year, 1) or @lists_only(year, 12)))
+
+    months = @holiday_months(other)
+    if months.is_empty() {
+      warnings.push(Warning { year: other, only_month: none })
+    } else if other == year and months[0] is 1 | 12 and months.all(month => month == months[0]) {
+      warnings.push(Warning { year, only_month: months[0] })
+    }
   }
 
   warnings
+}
+
+// Returns the month of each holiday that's listed for the year, whether or not crews work that day.
+fn Schedule.holiday_months(self, year: Int) -> List<time.Month> {
+  claim every month: Int {
+    @lists_only(year, month) == every listed in result { listed == month }
+  }
+
+  var months = List<time.Month>()
+  for day, _ in @crews.holidays {
+    date = date_of(day)
+    if date.year == year { months.push(date.month) }
+  }
+
+  months
 }
 
 pub fn Warning.message(self, printed_year: Int) -> Text {
@@ -114,7 +138,9 @@ pub fn Warning.message(self, printed_year: Int) -> Text {
     "their delays are missing"
   }
 
-  "no holidays are listed for {@year}. If it has any, {harm}"
+  month = @only_month else return "no holidays are listed for {@year}. If it has any, {harm}"
+  name = time.month_names[month - 1]
+  "the only holidays listed for {@year} are in {name}. If it has others, {harm}"
 }
 
 // What a line gives. No two lines may give the same thing, since one of them would be ignored.
