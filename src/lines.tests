@@ -14,6 +14,11 @@ test "each kind of line" {
     == :choice("Trash", on("2027-12-27"), :move(on("2027-12-24")))
 }
 
+test "a move line can be in capitals" {
+  expect parse("MOVE A: 2027-08-02 TO 2027-07-31")
+    == :choice("A", on("2027-08-02"), :move(on("2027-07-31")))
+}
+
 test "a weekly round falls on its weekday" {
   weekday = each(Weekday.all)
   expect parse("round Trash: every {weekday.title}") is :round(round)

@@ -4,6 +4,7 @@ import ./grids { Grids }
 
 const maple_falls: [u8] = embed "../examples/maple-falls.txt"
 const maple_falls_2027: [u8] = embed "../test/maple-falls-2027.out"
+const moved_2027: [u8] = embed "../test/elm/moved-2027.out"
 
 // Runs a test's commands on a machine that has this schedule in the file `town`.
 fn with_schedule(schedule: [u8], scene: fn()) {
@@ -61,6 +62,23 @@ test "the clerk is asked about a clash, and either answer settles it" with scena
     expect run_command("town 2027").stdout.contains("Mon Aug 2 -> Mon Aug 9: Combined with")
     write_file("town", "{shutdown}\n    move Trash: 2027-08-02 to 2027-07-28")
     expect run_command("town 2027").stdout.contains("Mon Aug 2 -> Wed Jul 28: Moved by the office")
+  })
+}
+
+test "a clerk who types in capitals can move a pickup" with scenarios {
+  var schedule = """
+    town: Elm
+    crews work: Mon Tue Wed Thu Fri Sat
+    week starts: Sunday
+    round A: every Monday
+    MOVE A: 2027-08-02 TO 2027-07-31
+    holiday 2026-12-25: Christmas Day
+    holiday 2028-01-01: New Year's Day
+    """
+
+  for day in 2..=7 { schedule += "\nholiday 2027-08-0{day}: the summer shutdown" }
+  with_schedule(schedule, () => {
+    expect run_command("town 2027") == CommandResult { stdout: moved_2027.utf8_lossy(), stderr: "" }
   })
 }
 
