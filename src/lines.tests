@@ -19,6 +19,28 @@ test "a move line can be in capitals" {
     == :choice("A", on("2027-08-02"), :move(on("2027-07-31")))
 }
 
+// Each bit of `capitals` gives the case of one character. A name goes in place of the *.
+test "every keyword can be in any case" (capitals: u64) {
+  for form in [
+    "town: *",
+    "crews work: mon, tuesday wed",
+    "week starts: sunday",
+    "round *: every friday",
+    "round *: every other mon including 2027-01-04",
+    "holiday 2027-01-01: *",
+    "combine *: 2027-08-02",
+    "move *: 2027-08-02 to 2027-07-31",
+  ] {
+    var typed = ""
+    for at in 0..form.size {
+      letter = form[at..at + 1]
+      typed += if (capitals >> at) % 2 == 1 { letter.upper_ascii() } else { letter }
+    }
+
+    expect parse(typed.replace("*", "Elm TO Oak")) == parse(form.replace("*", "Elm TO Oak"))
+  }
+}
+
 test "a weekly round falls on its weekday" {
   weekday = each(Weekday.all)
   expect parse("round Trash: every {weekday.title}") is :round(round)
