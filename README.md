@@ -24,7 +24,8 @@ calendar starts a new printed page. Here is a part of one:
 `[ ]` is a pickup, `< >` a moved pickup and `( )` a holiday.
 
 ## The schedule
-It's a text file, with its lines in any order. A line that starts with `#` is a comment.
+It's a text file, with its lines in any order. A line that starts with `#` is a comment. Keywords and
+weekdays can be in any case.
 
     town: Maple Falls
     crews work: Mon Tue Wed Thu Fri Sat

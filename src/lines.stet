@@ -41,10 +41,10 @@ pub fn parse(raw: Str) -> Line {
     ["holiday", ..] => fail expected("holiday 2027-01-01: New Year's Day")
     ["round", ..] => :round(parse_round(parse_name(subject else "", "round"), value))
     ["combine", ..] => :choice(parse_name(subject else "", "round"), parse_day(value), :combine)
-    ["move", ..] => {
-      [due, "to", day] =
-        value.words().list() else fail expected("move NAME: 2027-12-27 to 2027-12-24")
-      :choice(parse_name(subject else "", "round"), parse_day(due), :move(parse_day(day)))
+    ["move", ..] => match value.words().list() {
+      [due, keyword, day] if keyword.equals_no_case_ascii("to") =>
+        :choice(parse_name(subject else "", "round"), parse_day(due), :move(parse_day(day)))
+      else => fail expected("move NAME: 2027-12-27 to 2027-12-24")
     }
     else => fail unknown_line()
   }

@@ -68,6 +68,7 @@ test "a mistake is explained" {
     ),
     ("round A: every other Monday including 2027-01-05", "2027-01-05 is a Tuesday, not a Monday"),
     ("move A: 2027-01-04", "expected move NAME: 2027-12-27 to 2027-12-24"),
+    ("move A: 2027-01-04 AT 2027-01-02", "expected move NAME: 2027-12-27 to 2027-12-24"),
   )
 
   expect parse(line) fails BadLine { message }
