@@ -8,6 +8,7 @@ const reused_2026: [u8] = embed "../test/elm/reused-2026.out"
 const reused_2028: [u8] = embed "../test/elm/reused-2028.out"
 const january_2028: [u8] = embed "../test/elm/january-2028.out"
 const winter_2027: [u8] = embed "../test/elm/winter-2027.out"
+const last_9998: [u8] = embed "../test/elm/last-9998.out"
 
 const elm = "town: Elm\ncrews work: Mon Tue Wed Thu Fri Sat\nweek starts: Sunday"
 
@@ -80,6 +81,27 @@ test "a year with holidays in both January and December isn't warned of" with sc
   with_schedule(schedule, () => {
     expect run_command("town 2027")
       == CommandResult { stdout: winter_2027.utf8_lossy(), stderr: "" }
+  })
+}
+
+test "the last year isn't warned about 9999" with scenarios {
+  schedule = """
+    {elm}
+    round South trash: every Friday
+    holiday 9997-12-25: Christmas Day
+    holiday 9998-07-04: Independence Day
+    holiday 9998-12-25: Christmas Day
+    """
+
+  with_schedule(schedule, () => {
+    expect run_command("town 9998") == CommandResult { stdout: last_9998.utf8_lossy(), stderr: "" }
+  })
+}
+
+test "the first year is warned about year 2, but not about year 0" with scenarios {
+  with_schedule("{elm}\nround A: every Friday\nholiday 0001-07-04: Off", () => {
+    result = run_command("town 1")
+    expect result.exit_code == 0 and result.stderr == none_after(2)
   })
 }
 
