@@ -90,6 +90,10 @@ spec fn Schedule.lists_only(self, year: Int, month: Int) -> Bool {
   }
 }
 
+spec fn Schedule.lists_none(self, year: Int) -> Bool {
+  every day, _ in @crews.holidays { time.date_of_epoch_day(day).year != year }
+}
+
 // Delays cross New Year, so a year's calendar depends on three years' holidays. A year that has
 // none is more likely forgotten than free of them. So is the year itself if it has only January's
 // or only December's, which the schedule for the year before or after would list.
@@ -97,6 +101,15 @@ pub fn Schedule.warnings(self, year: Int) -> List<Warning> {
   // The year itself is warned of exactly when another year's schedule could account for its list.
   claim (any warning in result { warning.year == year })
     == (@lists_only(year, 1) or @lists_only(year, 12))
+
+  // Any other year is warned of exactly when it's next to this one, could have holidays listed, and
+  // has none.
+  claim every other: Int {
+    if other != year {
+      (any warning in result { warning.year == other })
+        == (year - 1 <= other <= year + 1 and 1 <= other <= 9998 and @lists_none(other))
+    }
+  }
 
   var warnings = List<Warning>()
   for other in year - 1..year + 2 {

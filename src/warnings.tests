@@ -122,7 +122,7 @@ data Holiday { years_away: YearsAway, place: Place }
 
 fn expected_warnings(dates: [Date], year: Int) -> Text {
   var text = ""
-  if not dates.any(date => date.year == year - 1) { text += none_before(year - 1) }
+  if year > 1 and not dates.any(date => date.year == year - 1) { text += none_before(year - 1) }
 
   own = dates.filter(date => date.year == year)
   if own.is_empty() {
@@ -133,7 +133,7 @@ fn expected_warnings(dates: [Date], year: Int) -> Text {
     text += only_in(year, "December")
   }
 
-  if not dates.any(date => date.year == year + 1) { text += none_after(year + 1) }
+  if year < 9998 and not dates.any(date => date.year == year + 1) { text += none_after(year + 1) }
   text
 }
 
