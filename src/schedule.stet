@@ -2,7 +2,7 @@
 import time
 import unicode
 import ./crews { Crews }
-import ./days { Day, Weekday, date_of, weekday_of }
+import ./days { Day, Weekday, YearNumber, date_of, weekday_of }
 import ./lines
 import ./rounds { Choice, Round }
 
@@ -79,7 +79,7 @@ pub fn Schedule.parse(text: Str) -> Schedule {
 
 // A year whose list of holidays looks forgotten.
 pub data Warning {
-  year: Int,
+  year: YearNumber,
   only_month: time.Month?,  // the month that all of its holidays are in, unless it has none
 }
 
@@ -97,7 +97,7 @@ spec fn Schedule.lists_none(self, year: Int) -> Bool {
 // Delays cross New Year, so a year's calendar depends on three years' holidays. A year that has
 // none is more likely forgotten than free of them. So is the year itself if it has only January's
 // or only December's, which the schedule for the year before or after would list.
-pub fn Schedule.warnings(self, year: Int) -> List<Warning> {
+pub fn Schedule.warnings(self, year: YearNumber) -> List<Warning> {
   // The year itself is warned of exactly when another year's schedule could account for its list.
   claim (any warning in result { warning.year == year })
     == (@lists_only(year, 1) or @lists_only(year, 12))
@@ -116,6 +116,7 @@ pub fn Schedule.warnings(self, year: Int) -> List<Warning> {
     invariant (any warning in warnings { warning.year == year })
       == (other > year and (@lists_only(year, 1) or @lists_only(year, 12)))
 
+    if YearNumber.of(other) is none { continue }  // A schedule can't list its holidays.
     months = @holiday_months(other)
     if months.is_empty() {
       warnings.push(Warning { year: other, only_month: none })
@@ -129,6 +130,7 @@ pub fn Schedule.warnings(self, year: Int) -> List<Warning> {
 
 // Returns the month of each holiday that's listed for the year, whether or not crews work that day.
 fn Schedule.holiday_months(self, year: Int) -> List<time.Month> {
+  claim result.is_empty() == @lists_none(year)
   claim every month: Int {
     @lists_only(year, month) == every listed in result { listed == month }
   }
@@ -142,7 +144,7 @@ fn Schedule.holiday_months(self, year: Int) -> List<time.Month> {
   months
 }
 
-pub fn Warning.message(self, printed_year: Int) -> Text {
+pub fn Warning.message(self, printed_year: YearNumber) -> Text {
   harm = if @year < printed_year {
     "a delay from its December may be missing"
   } else if @year > printed_year {
