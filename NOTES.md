@@ -41,5 +41,6 @@ None.
 - Lines end in LF or CR LF. Any other line break inside a line is a mistake, even in a comment.
 - A round has one weekday, which has to be one that crews work. Twice a week is two rounds.
 - Round names are compared without regard to case, and can't contain a colon.
-- Dates are in the years 1 to 9998: Python has no year 0, and a delay needs the year after. There's no
-  warning about year 0 or 9999, whose holidays can't be listed.
+- Dates are in the years 1 to 9998: Python has no year 0, and a delay needs the year after.
+- Warnings come in the order of their years, and count a holiday even if crews don't work that day.
+  A run that stops before it tries to print the calendars has none.

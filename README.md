@@ -43,7 +43,8 @@ weekdays can be in any case.
   the grids' first column and where a week's delays stop.
 - For an alternate-week round, give any one of its usual days. The line stays right in every year.
 - List each holiday on the day that crews take off. Delays cross New Year, so include the December
-  before and the January after. You're warned if one of the three years has no holidays at all.
+  before and the January after. You're warned if one of the three years has no holidays at all,
+  unless it's year 0 or 9999, which can't be listed.
 - You're also warned if YEAR's own holidays are all in January, or all in December, as happens when
   another year's schedule is reused. If your town's really are, ignore the warning. A list that's
   incomplete in any other way isn't noticed, so check it yourself.
@@ -107,11 +108,18 @@ that they're held to is the one in Stet's standard library. That Python's grids 
 **The schedule** (src/schedule.stet). In one that's accepted, each round is due on a day that crews
 work, and each choice settles a clash. That it says what the clerk wrote is only tested.
 
+**The warnings** (src/schedule.stet, src/main.stet). YEAR gets one exactly when it has no listed
+holidays, or they're all in January, or all in December. It's then sent to standard error before any
+calendar is printed. Another year gets one exactly when it's next to YEAR, is from 1 to 9998 and has
+no holidays. Their wording and order, and that the other years' are printed, are only tested.
+
 ## What's only tested
 Reading the schedule, writing dates, laying out the page, the count of collection days, the
-explanations, wording and gathering the questions, the warnings and the exit codes. Generated tests
-run made-up towns of up to three rounds through the whole program, against a separate model:
+explanations, wording and gathering the questions, wording the warnings, and the exit codes.
+Generated tests run made-up towns of up to three rounds through the whole program, against a
+separate model:
 - src/model.tests reads two years' printed calendars back, and checks every date, weekday, mark and
   count, and each explanation's dates and holidays.
 - src/clerk.tests checks each question's holidays, offered day and range. It answers them in mixes,
   some now and some later, and tries by itself each day that a question names.
+- src/warnings.tests checks all that's printed on standard error, for holidays in and around a year.

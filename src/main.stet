@@ -6,7 +6,7 @@ import io
 import time
 import ./days { YearNumber }
 import ./questions
-import ./schedule { Schedule }
+import ./schedule { Schedule, Warning }
 import ./sheet { Sheet }
 import ./text_layout
 import ./year { BrokenGrid, Year }
@@ -82,12 +82,30 @@ fn make_sheets(schedule: Schedule, year: Year) -> List<Sheet> {
   sheets
 }
 
+fn warn(warning: Warning, year: YearNumber) {
+  claim io.print_error called
+
+  io.print_error("pickups: warning: {warning.message(year)}.")
+}
+
 fn run(options: Options) {
+  // If the year's holidays may be left over from another's schedule, the clerk is warned first.
+  claim before io.with_stdout(_) {
+    any read_schedule(_) returned listed {
+      if listed.lists_only(options.year, 1) or listed.lists_only(options.year, 12) {
+        any warn(warning, _) returned _ { warning.year == options.year }
+      }
+    }
+  }
+
   schedule = read_schedule(options.schedule)
   year = load_year(options.year, schedule)
   sheets = make_sheets(schedule, year)
-  for warning in schedule.warnings(year.number) {
-    io.print_error("pickups: warning: {warning.message(year.number)}.")
+  warnings = schedule.warnings(year.number)
+  for at, warning in warnings {
+    invariant every done in warnings[..at] { warn(done, _) returned _ }
+
+    warn(warning, year.number)
   }
 
   output = text_layout.calendars(schedule.town, year, sheets)

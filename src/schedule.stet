@@ -84,7 +84,7 @@ pub data Warning {
 }
 
 // Whether every holiday that's listed for the year is in this month, as is true if it has none.
-spec fn Schedule.lists_only(self, year: Int, month: Int) -> Bool {
+pub spec fn Schedule.lists_only(self, year: Int, month: Int) -> Bool {
   every day, _ in @crews.holidays {
     if time.date_of_epoch_day(day).year == year { time.date_of_epoch_day(day).month == month }
   }
@@ -108,6 +108,14 @@ pub fn Schedule.warnings(self, year: YearNumber) -> List<Warning> {
     if other != year {
       (any warning in result { warning.year == other })
         == (year - 1 <= other <= year + 1 and 1 <= other <= 9998 and @lists_none(other))
+    }
+  }
+
+  // What a warning says of its year is true.
+  claim every warning in result {
+    match warning.only_month {
+      some(month) => @lists_only(warning.year, month) and not @lists_none(warning.year)
+      none => @lists_none(warning.year)
     }
   }
 

@@ -13,6 +13,8 @@ awk 'BEGIN {
 for year in 1 2027 9998; do
   "$PROGRAM" city $year > out 2> err
   test "$(grep -c "^Route [0-9]*, $year\$" out)" = 2000
+  test "$(wc -l < err)" -eq 1
+  grep -q "the only holidays listed for $year are in January" err
 
   # None of these years has a delay that crosses New Year, so each day is one round's in five.
   test "$(grep -o '[[<][ 0-9][0-9][]>]' out | wc -l)" -eq $((261 * 400))
