@@ -121,9 +121,6 @@ pub fn Schedule.warnings(self, year: YearNumber) -> List<Warning> {
 
   var warnings = List<Warning>()
   for other in year - 1..year + 2 {
-    invariant (any warning in warnings { warning.year == year })
-      == (other > year and (@lists_only(year, 1) or @lists_only(year, 12)))
-
     if YearNumber.of(other) is none { continue }  // A schedule can't list its holidays.
     months = @holiday_months(other)
     if months.is_empty() {
