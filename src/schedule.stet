@@ -120,7 +120,7 @@ pub fn Schedule.warnings(self, year: YearNumber) -> List<Warning> {
   }
 
   var warnings = List<Warning>()
-  for other in year - 1..year + 2 {
+  for other in year - 1..=year + 1 {
     if YearNumber.of(other) is none { continue }  // A schedule can't list its holidays.
     months = @holiday_months(other)
     if months.is_empty() {
