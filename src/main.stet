@@ -98,6 +98,10 @@ fn run(options: Options) {
     }
   }
 
+  // There's no other way for a calendar to be printed.
+  claim never uses Stdout except [io.with_stdout]
+  claim never uses Console except [io.with_stdout]
+
   schedule = read_schedule(options.schedule)
   year = load_year(options.year, schedule)
   sheets = make_sheets(schedule, year)
