@@ -14,6 +14,8 @@ None.
 6. No calendar is printed from month grids whose dates or weekdays skip or repeat.
 7. If a year's listed holidays are all in January, or all in December, its calendars never come
    without a warning.
+8. A schedule with rules gives exactly the calendars, questions and warnings that it would with
+   every year's `--holidays` lines in place of its own `holiday` and `no holiday` lines.
 
 ## Other rules
 - A delay that spills past the end of the week shares a day with the next week's rounds. With
@@ -36,8 +38,18 @@ None.
   last such day, and what it depends on. "No working day left" means that no move would be accepted.
 - A pickup that's moved to its own usual day is marked as a usual one, and isn't explained.
 - A `combine` or `move` line that settles no clash is a mistake, whatever its year.
-- So is a second line for the same round, holiday date, pickup or setting. Only the first mistake
-  that's found is reported.
+- So is a second line for the same round, holiday date, holiday rule, exception, pickup or setting.
+  Only the first mistake that's found is reported.
+- Rules that are worded in different ways aren't repeats, even if their days always agree, as with
+  `every December 24` and `1 day before every December 25`.
+- A rule's weekday can be short, as in `last Mon in May`, but `observed Monday if Sunday` is written
+  in full. Its numbers are plain digits, and may have leading zeros. `1 days` and `2 day` are read.
+- Rules hold in the years 0 and 9999 too, for the days that reach the years 1 to 9998. So
+  `1 day before every January 1` gives 9998-12-31.
+- A day that a `no holiday` line takes out still isn't free for `observed next free weekday`.
+- If a `no holiday` line and a dated line name one day, the mistake is on the `no holiday` line,
+  whichever comes first.
+- `--holidays` needs a whole schedule with no mistakes. It doesn't ask Python for any grids.
 - Lines end in LF or CR LF. Any other line break inside a line is a mistake, even in a comment.
 - A round has one weekday, which has to be one that crews work. Twice a week is two rounds.
 - Round names are compared without regard to case, and can't contain a colon.
