@@ -46,6 +46,11 @@ pub fn on_or_before(day: Day, weekday: Weekday) -> Day {
 
 pub fn date_of(day: Day) -> time.Date { time.Date.from_day_number(day) }
 
+pub fn first_of_month(year: time.Year, month: time.Month) -> Day {
+  first = time.Date.of(year, month, 1) else panic("every month has a 1st")
+  first.day_number()
+}
+
 // Such as Mon Jan 18.
 pub fn short_date(day: Day) -> Text {
   date = date_of(day)

@@ -1,10 +1,10 @@
-// pickups SCHEDULE YEAR
+// pickups SCHEDULE YEAR [--holidays]
 //
 // Prints a year's calendar for each of a town's collection rounds, with holiday delays explained.
 import cli
 import io
 import time
-import ./days { YearNumber }
+import ./days { YearNumber, date_of }
 import ./questions
 import ./schedule { Schedule, Warning }
 import ./sheet { Sheet }
@@ -14,7 +14,8 @@ import ./year { BrokenGrid, Year }
 // Prints a year's calendar for each trash or recycling round, with holiday delays.
 data Options {
   schedule: cli.File,  // the rounds, the holidays and the days that crews work
-  year: YearNumber,
+  year: YearNumber,    // the year to print, from 1 to 9998
+  holidays: Bool,      // print YEAR's holidays, as schedule lines, instead of calendars
 }
 
 Options is cli.Cli { schedule as "SCHEDULE", year as "YEAR" }
@@ -88,14 +89,30 @@ fn warn(warning: Warning, year: YearNumber) {
   io.print_error("pickups: warning: {warning.message(year)}.")
 }
 
+// Each is written as a line that a schedule accepts.
+fn list_holidays(schedule: Schedule, year: YearNumber) -> Text {
+  schedule.holidays_in(year).map(((day, name)) => "holiday {date_of(day)}: {name}\n").join("")
+}
+
+fn print_output(output: Str) {
+  io.with_stdout(print => print(output)) catch e {
+    fail Failure { cause: :breakdown, message: "the output is incomplete: {e.text()}" }
+  }
+}
+
 fn run(options: Options) {
   // If the year's holidays may be left over from another's schedule, the clerk is warned first.
   claim before io.with_stdout(_) {
-    any read_schedule(_) returned listed {
+    options.holidays or any read_schedule(_) returned listed {
       if listed.lists_only(options.year, 1) or listed.lists_only(options.year, 12) {
         any warn(warning, _) returned _ { warning.year == options.year }
       }
     }
+  }
+
+  // The list of holidays comes with no calendar, question or warning.
+  claim if options.holidays {
+    text_layout.calendars never called and make_sheets never called and warn never called
   }
 
   // There's no other way for a calendar to be printed.
@@ -103,6 +120,11 @@ fn run(options: Options) {
   claim never uses Console except [io.with_stdout]
 
   schedule = read_schedule(options.schedule)
+  if options.holidays {
+    print_output(list_holidays(schedule, options.year))
+    return
+  }
+
   year = load_year(options.year, schedule)
   sheets = make_sheets(schedule, year)
   warnings = schedule.warnings(year.number)
@@ -112,10 +134,7 @@ fn run(options: Options) {
     warn(warning, year.number)
   }
 
-  output = text_layout.calendars(schedule.town, year, sheets)
-  io.with_stdout(print => print(output)) catch e {
-    fail Failure { cause: :breakdown, message: "the output is incomplete: {e.text()}" }
-  }
+  print_output(text_layout.calendars(schedule.town, year, sheets))
 }
 
 fn main() -> u8 {

@@ -2,7 +2,7 @@
 import time
 import unicode
 import ./crews { Crews }
-import ./days { Day, Weekday, YearNumber, date_of, weekday_of }
+import ./days { Day, Weekday, YearNumber, date_of, first_of_month, weekday_of }
 import ./lines
 import ./rounds { Choice, Round }
 
@@ -75,6 +75,16 @@ pub fn Schedule.parse(text: Str) -> Schedule {
   }
 
   Schedule { town, crews, rounds }
+}
+
+// Returns the year's holidays in date order, whether or not crews work on their days.
+pub fn Schedule.holidays_in(self, year: YearNumber) -> List<(Day, Text)> {
+  var listed = List<(Day, Text)>()
+  for day in first_of_month(year, 1)..first_of_month(year + 1, 1) {
+    if @crews.holidays.get(day) is some(name) { listed.push((day, name)) }
+  }
+
+  listed
 }
 
 // A year whose list of holidays looks forgotten.

@@ -27,3 +27,11 @@ expect_text err 'no such file or folder'
 
 expect_exit 0 "$PROGRAM" --help
 expect_text out usage
+expect_text out 'the year to print'
+expect_text out --holidays
+
+# A list of holidays that can't be written isn't taken for an empty one.
+if [ -w /dev/full ]; then
+  expect_exit 4 sh -c '"$PROGRAM" "$1" 2027 --holidays > /dev/full' - "$project/examples/maple-falls.txt"
+  expect_text err 'the output is incomplete'
+fi
