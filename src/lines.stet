@@ -2,6 +2,7 @@
 import time
 import unicode
 import ./days { Day, Weekday, YearNumber, on_or_before, weekday_of }
+import ./holidays { Anchor, MonthDay, Ordinal, Rule, Shift }
 import ./rounds { Choice, Round }
 
 pub type Line =
@@ -11,6 +12,7 @@ pub type Line =
   | week_starts(Weekday)
   | round(Round)
   | holiday(day: Day, name: Text)
+  | holiday_rule(Rule)
   | choice(round: Text, due: Day, choice: Choice)
 
 pub data BadLine { message: Text }
@@ -37,6 +39,8 @@ pub fn parse(raw: Str) -> Line {
     ["town"] => :town(parse_name(value, "town"))
     ["crews", "work"] => :crews_work(parse_workdays(value))
     ["week", "starts"] => :week_starts(parse_weekday(value))
+    ["holiday", "every", ..] | ["holiday", _, "day" | "days", ..] =>
+      :holiday_rule(parse_rule(subject else "", parse_name(value, "holiday")))
     ["holiday", date] => :holiday(parse_day(date), parse_name(value, "holiday"))
     ["holiday", ..] => fail expected("holiday 2027-01-01: New Year's Day")
     ["round", ..] => :round(parse_round(parse_name(subject else "", "round"), value))
@@ -76,6 +80,14 @@ fn parse_weekday(word: Str) -> Weekday {
   Weekday.parse(word) else fail expected("a weekday such as Monday or Mon, not \"{word}\"")
 }
 
+// Reads a name such as December or dec.
+fn parse_month(word: Str) -> time.Month {
+  at = time.month_names.find_where(
+    name => word.equals_no_case_ascii(name) or word.equals_no_case_ascii(name[..3])
+  ) else fail expected("a month such as December or Dec, not \"{word}\"")
+  at + 1
+}
+
 fn parse_workdays(text: Str) -> Set<Weekday> {
   var workdays = Set<Weekday>()
   spaced = text.replace(",", " ")
@@ -103,4 +115,49 @@ fn parse_round(name: Str, rule: Str) -> Round {
     }
     else => fail expected("\"every Monday\" or \"every other Monday including 2027-01-04\"")
   }
+}
+
+fn parse_rule(text: Str, name: Str) -> Rule {
+  lowered = text.lower_ascii()
+  words = lowered.words().list()
+  match words {
+    ["every", ..] => Rule { anchor: parse_anchor(words[1..]), name }
+    [count, "day" | "days", "before", "every", ..] => Rule {
+      anchor: parse_anchor(words[4..]),
+      shift: -parse_day_count(count),
+      name,
+    }
+    [count, "day" | "days", "after", "every", ..] => Rule {
+      anchor: parse_anchor(words[4..]),
+      shift: parse_day_count(count),
+      name,
+    }
+    else => fail expected("a rule such as \"2 days before every Easter\"")
+  }
+}
+
+fn parse_day_count(word: Str) -> Shift {
+  if word.parse_digits(10) is some(count) and 1 <= count <= 60 { return count }
+  fail expected("from 1 to 60 days, not \"{word}\"")
+}
+
+fn parse_anchor(words: [Str]) -> Anchor {
+  match words {
+    ["easter"] => :easter
+    [month, day] => :date(parse_month_day(parse_month(month), day))
+    [word, weekday, "in", month] => {
+      ordinal = Ordinal.from_name(word)
+        else fail expected("first, second, third, fourth or last, not \"{word}\"")
+      :weekday_in(ordinal, parse_weekday(weekday), parse_month(month))
+    }
+    else => fail expected("\"every December 24\", \"every last Monday in May\" or \"every Easter\"")
+  }
+}
+
+fn parse_month_day(month: time.Month, word: Str) -> MonthDay {
+  if word.parse_digits(10) is some(day) and 1 <= day <= time.days_in_month(1, month) {
+    return MonthDay { month, day }
+  }
+
+  fail expected("a day that {time.month_names[month - 1]} has every year, not \"{word}\"")
 }

@@ -28,6 +28,9 @@ test "every keyword can be in any case" (capitals: u64) {
     "round *: every friday",
     "round *: every other mon including 2027-01-04",
     "holiday 2027-01-01: *",
+    "holiday every december 24: *",
+    "holiday 1 day after every fourth thursday in nov: *",
+    "holiday 2 days before every easter: *",
     "combine *: 2027-08-02",
     "move *: 2027-08-02 to 2027-07-31",
   ] {
@@ -72,4 +75,44 @@ test "a mistake is explained" {
   )
 
   expect parse(line) fails BadLine { message }
+}
+
+test "each kind of rule" {
+  expect parse("holiday every  Feb\t28: Vote: town")
+    == :holiday_rule(Rule { anchor: :date(MonthDay { month: 2, day: 28 }), name: "Vote: town" })
+  expect parse("holiday 60 days after every last Mon in May: A")
+    == :holiday_rule(Rule { anchor: :weekday_in(:last, :monday, 5), shift: 60, name: "A" })
+  expect parse("holiday 1 day before every Easter: A")
+    == :holiday_rule(Rule { anchor: :easter, shift: -1, name: "A" })
+}
+
+test "a mistake in a rule is explained" {
+  anchors = `"every December 24", "every last Monday in May" or "every Easter"`
+  shifted = `a rule such as "2 days before every Easter"`
+  (rule, form) = each(
+    ("every", anchors),
+    ("every December", anchors),
+    ("every December 24 2027", anchors),
+    ("every last Monday of May", anchors),
+    ("every February 29", `a day that February has every year, not "29"`),
+    ("every April 31", `a day that April has every year, not "31"`),
+    ("every May 0", `a day that May has every year, not "0"`),
+    ("every May +1", `a day that May has every year, not "+1"`),
+    ("every July 4th", `a day that July has every year, not "4th"`),
+    ("every Sept 1", `a month such as December or Dec, not "sept"`),
+    ("every fifth Monday in May", `first, second, third, fourth or last, not "fifth"`),
+    ("every last day in May", `a weekday such as Monday or Mon, not "day"`),
+    ("0 days after every Easter", `from 1 to 60 days, not "0"`),
+    ("61 days before every Easter", `from 1 to 60 days, not "61"`),
+    ("-1 day after every Easter", `from 1 to 60 days, not "-1"`),
+    (
+      "99999999999999999999 days after every Easter",
+      `from 1 to 60 days, not "99999999999999999999"`,
+    ),
+    ("1 day after Easter", shifted),
+    ("1 day after 1 day after every Easter", shifted),
+  )
+
+  expect parse("holiday {rule}: Off") fails expected(form)
+  expect parse("holiday every Easter:") fails BadLine { message: "the holiday needs a name" }
 }

@@ -3,6 +3,7 @@ import time
 import unicode
 import ./crews { Crews }
 import ./days { Day, Weekday, YearNumber, date_of, first_of_month, weekday_of }
+import ./holidays { Anchor, Rule, Shift, add_rule_days }
 import ./lines
 import ./rounds { Choice, Round }
 
@@ -27,7 +28,7 @@ pub fn Schedule.parse(text: Str) -> Schedule {
 
   var town: Text? = none, rounds = List<Round>(), choices = List<ChoiceLine>()
   var crews = Crews { workdays: Set(), holidays: Map(), week_start: :monday }
-  var line_numbers = Map<Subject, Int>()
+  var rules = List<Rule>(), line_numbers = Map<Subject, Int>()
   for at, raw in text.trim_prefix("\u{feff}").lines() {
     invariant every round in rounds { round.choices.is_empty() }
 
@@ -46,12 +47,15 @@ pub fn Schedule.parse(text: Str) -> Schedule {
       :week_starts(weekday) => crews.week_start = weekday
       :round(round) => rounds.push(round)
       :holiday(day, name) => crews.holidays[day] = name
+      :holiday_rule(rule) => rules.push(rule)
       :choice(round, due, choice) => choices.push(ChoiceLine { line_number, round, due, choice })
     }
   }
 
   if crews.workdays.is_empty() { fail missing("crews work: Mon Tue Wed Thu Fri Sat") }
   if rounds.is_empty() { fail missing("round Trash: every Monday") }
+
+  add_rule_days(edit crews.holidays, rules)
 
   var positions = Map<Text, Int>()
   for at, round in rounds {
@@ -174,7 +178,14 @@ pub fn Warning.message(self, printed_year: YearNumber) -> Text {
 }
 
 // What a line gives. No two lines may give the same thing, since one of them would be ignored.
-type Subject = town | crews_work | week_starts | round(Text) | holiday(Day) | choice(Text, Day)
+type Subject =
+  | town
+  | crews_work
+  | week_starts
+  | round(Text)
+  | holiday(Day)
+  | holiday_rule(Anchor, Shift)
+  | choice(Text, Day)
 
 fn subject_of(line: lines.Line) -> Subject? {
   match line {
@@ -184,6 +195,7 @@ fn subject_of(line: lines.Line) -> Subject? {
     :week_starts(_) => :week_starts
     :round(round) => :round(unicode.name_key(round.name))
     :holiday(day, _) => :holiday(day)
+    :holiday_rule(rule) => :holiday_rule(rule.anchor, rule.shift)
     :choice(round, due, _) => :choice(unicode.name_key(round), due)
   }
 }
@@ -195,6 +207,7 @@ fn Subject.description(self) -> Str {
     :week_starts => "the start of the week"
     :round(_) => "a round with this name"
     :holiday(_) => "a holiday on this date"
+    :holiday_rule(_, _) => "a holiday by this rule"
     :choice(_, _) => "a choice for this pickup"
   }
 }

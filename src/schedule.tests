@@ -91,6 +91,19 @@ test "a pickup can't have two choices" {
   ) fails Mistake { line_number: 5, message: "line 4 already gives a choice for this pickup" }
 }
 
+test "a rule can't be repeated in another spelling, or under another name" {
+  (first, second) = each(
+    ("every Dec 5", "EVERY DECEMBER 05"),
+    ("every last Monday in August", "every  last mon in aug"),
+    ("1 day after every Easter", "1 days AFTER every easter"),
+  )
+
+  expect Schedule.parse("holiday {first}: A\nholiday {second}: B\n{one_clash}") fails Mistake {
+    line_number: 2,
+    message: "line 1 already gives a holiday by this rule",
+  }
+}
+
 test "a schedule needs workdays and a round" {
   expect Schedule.parse("round A: every Mon") fails missing("crews work: Mon Tue Wed Thu Fri Sat")
   expect Schedule.parse("crews work: Mon") fails missing("round Trash: every Monday")

@@ -1,0 +1,70 @@
+// Holidays that are given by a yearly rule, and the days that they come to.
+import time
+import ./days { Day, Weekday, first_of_month, on_or_before }
+
+// Which of a month's Mondays, say, is meant.
+pub type Ordinal = first | second | third | fourth | last
+
+// A date that every year has, so it's never February 29.
+pub data MonthDay { month: time.Month, day: time.Day } where day <= time.days_in_month(1, month)
+
+// What comes after "every".
+pub type Anchor = date(MonthDay) | weekday_in(Ordinal, Weekday, time.Month) | easter
+
+// It's negative for days before.
+pub type Shift = Int where -60 <= it <= 60
+
+pub data Rule { anchor: Anchor, shift: Shift = 0, name: Text }
+
+fn weekday_in(ordinal: Ordinal, weekday: Weekday, year: time.Year, month: time.Month) -> Day {
+  latest_date = match ordinal {
+    :first => 7
+    :second => 14
+    :third => 21
+    :fourth => 28
+    :last => time.days_in_month(year, month)
+  }
+
+  on_or_before(first_of_month(year, month) + latest_date - 1, weekday)
+}
+
+// Western Easter is the Sunday after the first full moon from March 21 on, by the Gregorian
+// calendar's table of moons. This follows Knuth, The Art of Computer Programming, section 1.3.2.
+fn easter(year: time.Year) -> Day {
+  golden_number = year % 19 + 1
+  century = year / 100 + 1
+  dropped_leap_days = 3 * century / 4 - 12
+  moon_correction = (8 * century + 5) / 25 - 5
+  var epact = (11 * golden_number + 20 + moon_correction - dropped_leap_days).floor_mod(30)
+  if epact == 24 or epact == 25 and golden_number > 11 { epact += 1 }
+
+  full_moon = first_of_month(year, 3) + 20 + (23 - epact).floor_mod(30)
+  on_or_before(full_moon + 7, :sunday)
+}
+
+// A shift can take the day into the year before or after.
+fn Rule.own_day(self, year: time.Year) -> Day {
+  anchor_day = match @anchor {
+    :date(date) => first_of_month(year, date.month) + date.day - 1
+    :weekday_in(ordinal, weekday, month) => weekday_in(ordinal, weekday, year, month)
+    :easter => easter(year)
+  }
+
+  anchor_day + @shift
+}
+
+const listable_start = first_of_month(1, 1)
+const listable_end = first_of_month(9999, 1)
+
+// A day keeps the first name that it's given.
+fn add_day(edit holidays: Map<Day, Text>, day: Day, name: Str) {
+  if listable_start <= day < listable_end and not holidays.has(day) { holidays[day] = name }
+}
+
+// Adds the rules' days to the dated holidays. It adds every year's, since a choice or a run of
+// clashes can depend on any of them. The years 0 and 9999 count for the days that cross New Year.
+pub fn add_rule_days(edit holidays: Map<Day, Text>, rules: [Rule]) {
+  for rule in rules {
+    for year in 0..10_000 { add_day(edit holidays, rule.own_day(year), rule.name) }
+  }
+}
