@@ -1,6 +1,6 @@
 // Holidays that are given by a yearly rule, and the days that they come to.
 import time
-import ./days { Day, Weekday, first_of_month, on_or_before }
+import ./days { Day, Weekday, first_of_month, on_or_before, weekday_of }
 
 // Which of a month's Mondays, say, is meant.
 pub type Ordinal = first | second | third | fourth | last
@@ -14,7 +14,10 @@ pub type Anchor = date(MonthDay) | weekday_in(Ordinal, Weekday, time.Month) | ea
 // It's negative for days before.
 pub type Shift = Int where -60 <= it <= 60
 
-pub data Rule { anchor: Anchor, shift: Shift = 0, name: Text }
+// How a second day is found for a holiday that's on a weekend.
+pub type Observance = nearest_weekday | monday_if_sunday | next_free_weekday
+
+pub data Rule { anchor: Anchor, shift: Shift = 0, observance: Observance? = none, name: Text }
 
 fn weekday_in(ordinal: Ordinal, weekday: Weekday, year: time.Year, month: time.Month) -> Day {
   latest_date = match ordinal {
@@ -53,6 +56,27 @@ fn Rule.own_day(self, year: time.Year) -> Day {
   anchor_day + @shift
 }
 
+fn Rule.observed_name(self) -> Text { "{@name} (observed)" }
+
+// Returns the second day for a holiday that's on `day`, given the holidays so far.
+fn observed_day(observance: Observance, day: Day, holidays: Map<Day, Text>) -> Day? {
+  weekday = weekday_of(day)
+  if weekday is not :saturday | :sunday { return none }
+
+  monday = on_or_before(day + 2, :monday)
+  match observance {
+    :nearest_weekday => if weekday is :saturday { day - 1 } else { monday }
+    :monday_if_sunday => if weekday is :saturday { none } else { monday }
+    :next_free_weekday => {
+      for free in monday..monday + 5 {
+        if not holidays.has(free) { return free }
+      }
+
+      none
+    }
+  }
+}
+
 const listable_start = first_of_month(1, 1)
 const listable_end = first_of_month(9999, 1)
 
@@ -66,5 +90,26 @@ fn add_day(edit holidays: Map<Day, Text>, day: Day, name: Str) {
 pub fn add_rule_days(edit holidays: Map<Day, Text>, rules: [Rule]) {
   for rule in rules {
     for year in 0..10_000 { add_day(edit holidays, rule.own_day(year), rule.name) }
+  }
+
+  // Those that look for a free day go last, in order of their own dates.
+  var waiting = List<(Day, Size)>()
+  for at, rule in rules {
+    observance = rule.observance else continue
+    for year in 0..10_000 {
+      day = rule.own_day(year)
+      if observance is :next_free_weekday {
+        waiting.push((day, at))
+      } else if observed_day(observance, day, holidays) is some(second) {
+        add_day(edit holidays, second, rule.observed_name())
+      }
+    }
+  }
+
+  waiting.sort()
+  for (day, at) in waiting {
+    if observed_day(:next_free_weekday, day, holidays) is some(second) {
+      add_day(edit holidays, second, rules[at].observed_name())
+    }
   }
 }

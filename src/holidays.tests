@@ -55,3 +55,48 @@ test "a day that's given twice is named by its dated line, or else by the earlie
   expect listed(2026, lines) == ["12-31 Eve"] and listed(2027, lines) == ["12-31 Dated"]
   expect listed(2026, lines.reversed()) == ["12-31 Last day"]
 }
+
+// July 4 is a Friday in 2025, a Saturday in 2026 and a Sunday in 2027.
+test "a holiday on a weekend keeps its own date, and may add a second day" {
+  (observance, saturday, sunday) = each(
+    ("nearest weekday", "07-03 A (observed), 07-04 A", "07-04 A, 07-05 A (observed)"),
+    ("Monday if Sunday", "07-04 A", "07-04 A, 07-05 A (observed)"),
+    ("next free weekday", "07-04 A, 07-06 A (observed)", "07-04 A, 07-05 A (observed)"),
+  )
+
+  lines = ["holiday every July 4 observed {observance}: A"]
+  expect listed(2025, lines) == ["07-04 A"]
+  expect listed(2026, lines).join(", ") == saturday and listed(2027, lines).join(", ") == sunday
+}
+
+test "a rule's own date is named before an earlier rule's observed day" {
+  lines = ["holiday every Dec 25 observed nearest weekday: Day", "holiday every Dec 24: Eve"]
+  expect listed(2027, lines) == ["12-24 Eve", "12-25 Day"]
+}
+
+test "free weekdays are handed out in date order, even across New Year" {
+  lines = [
+    "holiday every January 1 observed next free weekday: Day",
+    "holiday every December 31 observed next free weekday: Eve",
+  ]
+
+  expect listed(2023, lines)
+    == ["01-01 Day", "01-02 Eve (observed)", "01-03 Day (observed)", "12-31 Eve"]
+
+  // December 31 of the year 0 is a Sunday.
+  expect listed(1, lines) == ["01-01 Day", "01-02 Eve (observed)", "12-31 Eve"]
+}
+
+test "a free weekday is found after the other observed days, and only in the coming week" {
+  var lines: List<Text> = [
+    "holiday every July 3 observed next free weekday: A",
+    "holiday every July 4 observed Monday if Sunday: B",
+    "holiday every July 10 observed nearest weekday: C",
+    "holiday every July 6: D",
+    "holiday 2027-07-07: E",
+  ]
+
+  expect listed(2027, lines).filter(line => line.contains("A")) == ["07-03 A", "07-08 A (observed)"]
+  lines.push("holiday 2027-07-08: F")
+  expect listed(2027, lines).filter(line => line.contains("A")) == ["07-03 A"]
+}

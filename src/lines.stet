@@ -2,7 +2,7 @@
 import time
 import unicode
 import ./days { Day, Weekday, YearNumber, on_or_before, weekday_of }
-import ./holidays { Anchor, MonthDay, Ordinal, Rule, Shift }
+import ./holidays { Anchor, MonthDay, Observance, Ordinal, Rule, Shift }
 import ./rounds { Choice, Round }
 
 pub type Line =
@@ -121,6 +121,14 @@ fn parse_rule(text: Str, name: Str) -> Rule {
   lowered = text.lower_ascii()
   words = lowered.words().list()
   match words {
+    ["every", month, day, "observed", ..] => Rule {
+      anchor: :date(parse_month_day(parse_month(month), day)),
+      observance: parse_observance(words[4..]),
+      name,
+    }
+    _ if words.has("observed") => fail BadLine {
+      message: "only a month and day, with no days before or after, can be observed",
+    }
     ["every", ..] => Rule { anchor: parse_anchor(words[1..]), name }
     [count, "day" | "days", "before", "every", ..] => Rule {
       anchor: parse_anchor(words[4..]),
@@ -133,6 +141,16 @@ fn parse_rule(text: Str, name: Str) -> Rule {
       name,
     }
     else => fail expected("a rule such as \"2 days before every Easter\"")
+  }
+}
+
+fn parse_observance(words: [Str]) -> Observance {
+  match words {
+    ["nearest", "weekday"] => :nearest_weekday
+    ["monday", "if", "sunday"] => :monday_if_sunday
+    ["next", "free", "weekday"] => :next_free_weekday
+    else =>
+      fail expected("observed \"nearest weekday\", \"Monday if Sunday\" or \"next free weekday\"")
   }
 }
 

@@ -31,6 +31,9 @@ test "every keyword can be in any case" (capitals: u64) {
     "holiday every december 24: *",
     "holiday 1 day after every fourth thursday in nov: *",
     "holiday 2 days before every easter: *",
+    "holiday every jul 4 observed nearest weekday: *",
+    "holiday every jul 4 observed monday if sunday: *",
+    "holiday every jul 4 observed next free weekday: *",
     "combine *: 2027-08-02",
     "move *: 2027-08-02 to 2027-07-31",
   ] {
@@ -89,6 +92,7 @@ test "each kind of rule" {
 test "a mistake in a rule is explained" {
   anchors = `"every December 24", "every last Monday in May" or "every Easter"`
   shifted = `a rule such as "2 days before every Easter"`
+  observances = `observed "nearest weekday", "Monday if Sunday" or "next free weekday"`
   (rule, form) = each(
     ("every", anchors),
     ("every December", anchors),
@@ -109,10 +113,21 @@ test "a mistake in a rule is explained" {
       "99999999999999999999 days after every Easter",
       `from 1 to 60 days, not "99999999999999999999"`,
     ),
+    ("every July 4 observed", observances),
+    ("every July 4 observed Friday if Saturday", observances),
+    ("every July 4 observed nearest weekday observed next free weekday", observances),
+    ("every Feb 29 observed nearest weekday", `a day that February has every year, not "29"`),
     ("1 day after Easter", shifted),
     ("1 day after 1 day after every Easter", shifted),
   )
 
   expect parse("holiday {rule}: Off") fails expected(form)
   expect parse("holiday every Easter:") fails BadLine { message: "the holiday needs a name" }
+}
+
+test "only a plain month and day can be observed" {
+  rule = each("every Easter", "every last Sunday in May", "1 day after every July 4")
+  expect parse("holiday {rule} observed nearest weekday: Off") fails BadLine {
+    message: "only a month and day, with no days before or after, can be observed",
+  }
 }

@@ -91,10 +91,12 @@ test "a pickup can't have two choices" {
   ) fails Mistake { line_number: 5, message: "line 4 already gives a choice for this pickup" }
 }
 
-test "a rule can't be repeated in another spelling, or under another name" {
+test "a rule can't be repeated with another spelling, name or observance" {
   (first, second) = each(
     ("every Dec 5", "EVERY DECEMBER 05"),
     ("every last Monday in August", "every  last mon in aug"),
+    ("every Dec 25", "EVERY DECEMBER 25 OBSERVED NEAREST WEEKDAY"),
+    ("every Dec 25 observed next free weekday", "every Dec 25 observed Monday if Sunday"),
     ("1 day after every Easter", "1 days AFTER every easter"),
   )
 
