@@ -100,3 +100,15 @@ test "a free weekday is found after the other observed days, and only in the com
   lines.push("holiday 2027-07-08: F")
   expect listed(2027, lines).filter(line => line.contains("A")) == ["07-03 A"]
 }
+
+test "an exception takes out one day, and moves no observed day" {
+  lines = [
+    "holiday every Dec 25 observed next free weekday: A",
+    "holiday every Dec 26 observed next free weekday: B",
+  ]
+
+  expect listed(2027, ["no holiday: 2027-12-25", lines[0], lines[1]])
+    == ["12-26 B", "12-27 A (observed)", "12-28 B (observed)"]
+  expect listed(2027, ["no holiday: 2027-12-27", lines[0], lines[1]])
+    == ["12-25 A", "12-26 B", "12-28 B (observed)"]
+}

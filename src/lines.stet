@@ -13,6 +13,7 @@ pub type Line =
   | round(Round)
   | holiday(day: Day, name: Text)
   | holiday_rule(Rule)
+  | no_holiday(Day)
   | choice(round: Text, due: Day, choice: Choice)
 
 pub data BadLine { message: Text }
@@ -43,6 +44,8 @@ pub fn parse(raw: Str) -> Line {
       :holiday_rule(parse_rule(subject else "", parse_name(value, "holiday")))
     ["holiday", date] => :holiday(parse_day(date), parse_name(value, "holiday"))
     ["holiday", ..] => fail expected("holiday 2027-01-01: New Year's Day")
+    ["no", "holiday"] => :no_holiday(parse_day(value))
+    ["no", "holiday", ..] => fail expected("no holiday: 2027-12-24")
     ["round", ..] => :round(parse_round(parse_name(subject else "", "round"), value))
     ["combine", ..] => :choice(parse_name(subject else "", "round"), parse_day(value), :combine)
     ["move", ..] => match value.words().list() {
@@ -58,7 +61,8 @@ fn ends_a_line(char: Char) -> Bool { char is '\n'..='\r' | '\u{85}' | '\u{2028}'
 
 fn unknown_line() -> BadLine {
   expected(
-    "town:, crews work:, week starts:, round NAME:, holiday DATE:, combine NAME: or move NAME:"
+    "town:, crews work:, week starts:, round NAME:, holiday DATE:, holiday RULE:, no holiday:, "
+      + "combine NAME: or move NAME:"
   )
 }
 

@@ -34,6 +34,7 @@ test "every keyword can be in any case" (capitals: u64) {
     "holiday every jul 4 observed nearest weekday: *",
     "holiday every jul 4 observed monday if sunday: *",
     "holiday every jul 4 observed next free weekday: *",
+    "no holiday: 2027-12-24",
     "combine *: 2027-08-02",
     "move *: 2027-08-02 to 2027-07-31",
   ] {
@@ -67,6 +68,8 @@ test "a mistake is explained" {
     ("holiday 2027-02-29: Leap", `expected a real date such as 2027-01-31, not "2027-02-29"`),
     ("holiday 9999-12-31: Last", "expected a year from 1 to 9998, not 9999"),
     ("holiday 2027-01-01:", "the holiday needs a name"),
+    ("no holiday 2027-12-24: Open", "expected no holiday: 2027-12-24"),
+    ("no holiday: December 24", `expected a real date such as 2027-01-31, not "December 24"`),
     ("round: every Monday", "the round needs a name"),
     (
       "round A: every other Monday",

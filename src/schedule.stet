@@ -12,6 +12,7 @@ pub data Schedule { town: Text?, crews: Crews, rounds: List<Round> }
 // The line number is none if the mistake is a line that's missing.
 pub data Mistake { line_number: Int?, message: Text }
 
+data ExceptionLine { line_number: Int, day: Day }
 data ChoiceLine { line_number: Int, round: Text, due: Day, choice: Choice }
 
 // The round is due on a day that crews work, so only a holiday can delay it. Each of its choices
@@ -28,7 +29,8 @@ pub fn Schedule.parse(text: Str) -> Schedule {
 
   var town: Text? = none, rounds = List<Round>(), choices = List<ChoiceLine>()
   var crews = Crews { workdays: Set(), holidays: Map(), week_start: :monday }
-  var rules = List<Rule>(), line_numbers = Map<Subject, Int>()
+  var rules = List<Rule>(), exceptions = List<ExceptionLine>()
+  var line_numbers = Map<Subject, Int>()
   for at, raw in text.trim_prefix("\u{feff}").lines() {
     invariant every round in rounds { round.choices.is_empty() }
 
@@ -48,6 +50,7 @@ pub fn Schedule.parse(text: Str) -> Schedule {
       :round(round) => rounds.push(round)
       :holiday(day, name) => crews.holidays[day] = name
       :holiday_rule(rule) => rules.push(rule)
+      :no_holiday(day) => exceptions.push(ExceptionLine { line_number, day })
       :choice(round, due, choice) => choices.push(ChoiceLine { line_number, round, due, choice })
     }
   }
@@ -56,6 +59,9 @@ pub fn Schedule.parse(text: Str) -> Schedule {
   if rounds.is_empty() { fail missing("round Trash: every Monday") }
 
   add_rule_days(edit crews.holidays, rules)
+  for line in exceptions {
+    line.apply(edit crews.holidays, dated_line: line_numbers.get(:holiday(line.day)))
+  }
 
   var positions = Map<Text, Int>()
   for at, round in rounds {
@@ -185,6 +191,7 @@ type Subject =
   | round(Text)
   | holiday(Day)
   | holiday_rule(Anchor, Shift)
+  | no_holiday(Day)
   | choice(Text, Day)
 
 fn subject_of(line: lines.Line) -> Subject? {
@@ -196,6 +203,7 @@ fn subject_of(line: lines.Line) -> Subject? {
     :round(round) => :round(unicode.name_key(round.name))
     :holiday(day, _) => :holiday(day)
     :holiday_rule(rule) => :holiday_rule(rule.anchor, rule.shift)
+    :no_holiday(day) => :no_holiday(day)
     :choice(round, due, _) => :choice(unicode.name_key(round), due)
   }
 }
@@ -208,12 +216,27 @@ fn Subject.description(self) -> Str {
     :round(_) => "a round with this name"
     :holiday(_) => "a holiday on this date"
     :holiday_rule(_, _) => "a holiday by this rule"
+    :no_holiday(_) => "an exception for this date"
     :choice(_, _) => "a choice for this pickup"
   }
 }
 
 fn missing(example: Str) -> Mistake {
   Mistake { line_number: none, message: "the schedule needs a line such as \"{example}\"" }
+}
+
+// An exception that takes out no rule's day is refused, since its date is likely to be a slip.
+fn ExceptionLine.apply(self, edit holidays: Map<Day, Text>, dated_line: Int?) {
+  if dated_line is some(number) {
+    fail Mistake {
+      line_number: @line_number,
+      message: "line {number} lists a holiday on this date",
+    }
+  }
+
+  if holidays.swap_remove(@day) is none {
+    fail Mistake { line_number: @line_number, message: "no rule gives a holiday on this date" }
+  }
 }
 
 // A choice that settles no clash is refused, or the clerk would think that it had been followed.

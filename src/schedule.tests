@@ -106,6 +106,28 @@ test "a rule can't be repeated with another spelling, name or observance" {
   }
 }
 
+test "an exception has to take out a day that only rules give" {
+  (lines, line_number, message) = each(
+    ("no holiday: 2026-07-03", 5, "no rule gives a holiday on this date"),
+    ("no holiday: 2027-01-18", 5, "line 3 lists a holiday on this date"),
+    ("no holiday: 2027-07-04\nholiday 2027-07-04: B", 5, "line 6 lists a holiday on this date"),
+    (
+      "no holiday: 2027-07-05\nno holiday: 2027-07-05",
+      6,
+      "line 5 already gives an exception for this date",
+    ),
+  )
+
+  rule = "holiday every July 4 observed Monday if Sunday: A"
+  expect Schedule.parse("{one_clash}\n{rule}\n{lines}") fails Mistake { line_number, message }
+}
+
+test "a rule makes a clash in any year, unless an exception takes it away" {
+  text = "{one_clash}\ncombine Trash: 9000-07-07\nholiday every first Monday in July: A"
+  expect Schedule.parse(text).rounds[0].choices.has(on("9000-07-07"))
+  expect Schedule.parse("{text}\nno holiday: 9000-07-07") fails Mistake { line_number: 4, .. }
+}
+
 test "a schedule needs workdays and a round" {
   expect Schedule.parse("round A: every Mon") fails missing("crews work: Mon Tue Wed Thu Fri Sat")
   expect Schedule.parse("crews work: Mon") fails missing("round Trash: every Monday")
