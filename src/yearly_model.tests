@@ -25,7 +25,13 @@ type Rule =
 
 type Rules = List<Rule> where it.size <= 12
 
-data Town { year: Year, rules: Rules, dated: List<DaysFromNewYear>, exceptions: List<u8> }
+data Town {
+  year: Year,
+  rules: Rules,
+  crowd: [Observed?; 10],  // more rules, for days in a row, since drawn ones seldom share a weekend
+  dated: List<DaysFromNewYear>,
+  exceptions: List<u8>,
+}
 
 fn sample(days: Int) -> Date { plus(new_year(2027), days) }
 
@@ -104,7 +110,12 @@ fn model(year: Year, rules: [Rule], dated: [Date]) -> Map<Date, Text> {
 // Returns the town's `holiday` and `no holiday` lines, and what --holidays should print for them.
 fn Town.lines_and_list(self) -> (Text, Text) {
   var lines = "", rules = List<Rule>(), dated = List<Date>()
-  for rule in @rules {
+  var drawn: List<Rule> = @rules
+  for at, observed in @crowd {
+    if observed is some(how) { drawn.insert(at * 7 % (drawn.size + 1), :plain(at - 7, how)) }
+  }
+
+  for rule in drawn {
     if rules.any(earlier => earlier.timing() == rule.timing()) { continue }
     lines += "holiday {rule.timing()}{rule.observed().words}: Rule {rules.size}\n"
     rules.push(rule)
@@ -140,7 +151,7 @@ test "the list of holidays agrees with a model" (town: Town) with scenarios {
   })
 }
 
-// Twelve rules can't make a run of clashes that's a year long, so three years' lists are enough.
+// So few rules can't make a run of clashes that's a year long, so three years' lists are enough.
 test "rules give the same results as their lists do" (town: Town) with scenarios {
   (lines, _) = town.lines_and_list()
   scenarios.run(main.main, autostart: false, () => {
