@@ -93,24 +93,24 @@ pub fn offers_for(crews: Crews, round: Round, dues: [Day]) -> List<Offer> {
     if offer.opening is :no_day and round.is_due(offer.due) { has_no_day(crews, round, offer.due) }
   }
 
-  var offers = List<Offer>(), promised = Int.min_value()
+  // Yearly rules can make a gap thousands of years long, so each is only searched once.
+  first_due = dues.first() else return []
+  var offers = List<Offer>(), promised = Int.min_value(), gap = gap_around(crews, round, first_due)
   for at, due in dues {
+    invariant gap.is_right(crews, round)
+    invariant are_sound(crews, round, dues[..at], offers)
+    invariant every offer in offers {
+      if offer.opening is :no_day { has_no_day(crews, round, offer.due) }
+    }
+
     invariant every offer in offers {
       if offer.opening is :room(room) { room.last <= promised }
     }
 
-    (_, before) = nearest_trip(crews, round, due, -round.period())
-    (due_after, after) = nearest_trip(crews, round, due, round.period())
-    shares_gap = dues.get(at + 1) is some(next) and next < due_after
-    opening: Opening = match room_between(crews, max(before, promised), after, due, shares_gap) {
-      some(room) => :room(room)
-      none => if free_days(crews, before, after).last() is some(day) {
-        :offered_above(day)
-      } else {
-        :no_day
-      }
-    }
-
+    if not (gap.due_before < due < gap.due_after) { gap = gap_around(crews, round, due) }
+    shares_gap = dues.get(at + 1) is some(next) and next < gap.due_after
+    opening = opening_among(gap.free, promised, due, shares_gap)
+    proof opening_is_right(crews, round, gap, Offer { due, opening })
     if opening is :room(room) { promised = room.last }
     offers.push(Offer { due, opening })
   }
@@ -118,27 +118,39 @@ pub fn offers_for(crews: Crews, round: Round, dues: [Day]) -> List<Offer> {
   offers
 }
 
-// If a later pickup needs a day in the same gap, it's left all of those after the suggested one.
-fn room_between(crews: Crews, before: Day, after: Day, due: Day, shares_gap: Bool) -> Room? {
-  claim if result is some(room) {
-    before < room.first <= room.nearest <= room.last < after and crews.can_collect_on(room.nearest)
-  }
+// The stretch from one of a round's trips to the next, and the free days in it.
+data Gap { due_before: Day, before: Day, due_after: Day, after: Day, free: List<Day> }
 
-  free = free_days(crews, before, after)
-  nearest = try free.min_by(day => (day - due).abs())
-  Room { first: free[0], nearest, last: if shares_gap { nearest } else { free[free.size - 1] } }
+fn gap_around(crews: Crews, round: Round, due: Day) -> Gap {
+  require round.latest_due(due) == due, round.fate(crews, due) is :undecided
+
+  claim result.is_right(crews, round) and result.due_before < due < result.due_after
+
+  (due_before, before) = nearest_trip(crews, round, due, -round.period())
+  (due_after, after) = nearest_trip(crews, round, due, round.period())
+  Gap { due_before, before, due_after, after, free: free_days(crews, before, after) }
+}
+
+// If a later pickup needs a day in the same gap, it's left all of those after the suggested one.
+fn opening_among(free: [Day], promised: Day, due: Day, shares_gap: Bool) -> Opening {
+  proved require are_rising(free)
+
+  claim is_among(free, result)
+  claim if result is :room(room) { promised < room.first }
+
+  last = free.last() else return :no_day
+  left = free[free.partition_point(day => day <= promised)..]
+
+  // The nearest is the last one before `due`, or the one after that.
+  later = left.partition_point(day => day < due)
+  nearest = left[max(later - 1, 0)..].first_items(2).min_by(day => (day - due).abs())
+    else return :offered_above(last)
+  :room(Room { first: left[0], nearest, last: if shares_gap { nearest } else { last } })
 }
 
 // Returns the open days between these two, if a schedule can name them.
 fn free_days(crews: Crews, before: Day, after: Day) -> List<Day> {
-  claim every day in result { before < day < after and crews.can_collect_on(day) }
-  claim every day in before + 1..after {
-    if crews.can_collect_on(day) and first_of(1, 1) <= day < first_of(9999, 1) { result.has(day) }
-  }
-
-  claim every j in 0..result.size {
-    every i in 0..j { result[i] < result[j] }
-  }
+  claim are_free_days(crews, before, after, result)
 
   var free = List<Day>()
   for day in before + 1..after {
@@ -155,19 +167,9 @@ fn nearest_trip(crews: Crews, round: Round, from: Day, step: Int) -> (Day, Day) 
 
   claim if round.is_due(from) { round.goes_out(crews, result.0, result.1) }
   claim if step < 0 { result.0 < from } else { from < result.0 }
-  claim every stretch: Span {
-    if surrounds(stretch, crews, round, from) {
-      every other in stretch.first..=stretch.last {
-        every day: Day {
-          if round.goes_out(crews, other, day) {
-            if step < 0 {
-              other >= from or day <= result.1
-            } else {
-              other <= from or result.1 <= day
-            }
-          }
-        }
-      }
+  claim every other: Day {
+    if round.is_due(from) and (result.0 < other < from or from < other < result.0) {
+      has_no_trip(crews, round, other)
     }
   }
 
@@ -177,10 +179,8 @@ fn nearest_trip(crews: Crews, round: Round, from: Day, step: Int) -> (Day, Day) 
 
     // None of the pickups that have been passed has a trip of its own.
     invariant every other: Day {
-      if round.is_due(from)
-          and round.is_due(other)
-          and (due <= other < from or from < other <= due) {
-        round.clashes(crews, other) and round.choices.get(other) is not some(:move(_))
+      if round.is_due(from) and (due <= other < from or from < other <= due) {
+        has_no_trip(crews, round, other)
       }
     }
 

@@ -34,3 +34,14 @@ test $code = 3
 grep '^    combine' err >> closed
 "$PROGRAM" closed 2036 > out 2> err
 test "$(grep -c -- '-> Mon Dec 22: Combined' out)" = 520
+
+# Rules take every day that crews work, so each pickup in all 9,998 years is a question.
+python3 - > never <<'END'
+import calendar
+print("crews work: Mon\nround Trash: every Monday")
+for month in calendar.month_name[1:]:
+    for nth in "first second third fourth last".split():
+        print(f"holiday every {nth} Monday in {month}: Closed")
+END
+
+test "$("$PROGRAM" never 2027 2>&1 | grep -c '^    combine')" = $(((3651694 + 6) / 7))

@@ -1,4 +1,4 @@
-// The terms and the lemma behind `any_mix_is_accepted`.
+// The terms and the lemmas behind `offers_for` and `any_mix_is_accepted`.
 part of offers
 
 // Whether the stretch has a trip at each end, its trips are in order, and `due` is inside it.
@@ -24,6 +24,34 @@ spec fn fits(room: Room, stretch: Span, crews: Crews, round: Round, due: Day) ->
   }
 }
 
+spec fn has_no_trip(crews: Crews, round: Round, due: Day) -> Bool {
+  if round.is_due(due) {
+    round.clashes(crews, due) and round.choices.get(due) is not some(:move(_))
+  }
+}
+
+spec fn are_rising(days: [Day]) -> Bool {
+  every j in 0..days.size {
+    every i in 0..j { days[i] < days[j] }
+  }
+}
+
+spec fn are_free_days(crews: Crews, before: Day, after: Day, free: [Day]) -> Bool {
+  are_rising(free)
+    and (every day in free { before < day < after and crews.can_collect_on(day) })
+    and every day in before + 1..after {
+      if crews.can_collect_on(day) and first_of(1, 1) <= day < first_of(9999, 1) { free.has(day) }
+    }
+}
+
+// Whether the gap has a trip at each end and none inside it, and lists just its free days.
+spec fn Gap.is_right(self, crews: Crews, round: Round) -> Bool {
+  round.goes_out(crews, @due_before, @before)
+    and round.goes_out(crews, @due_after, @after)
+    and (every due in @due_before + 1..@due_after { has_no_trip(crews, round, due) })
+    and are_free_days(crews, @before, @after, @free)
+}
+
 spec fn is_sound(crews: Crews, round: Round, offer: Offer) -> Bool {
   if offer.opening is :room(room) {
     room.first <= room.nearest <= room.last
@@ -33,6 +61,32 @@ spec fn is_sound(crews: Crews, round: Round, offer: Offer) -> Bool {
           fits(room, stretch, crews, round, offer.due)
         }
       }
+  }
+}
+
+spec fn is_among(free: [Day], opening: Opening) -> Bool {
+  match opening {
+    :room(room) => room.first <= room.nearest <= room.last
+      and free.has(room.first)
+      and free.has(room.nearest)
+      and free.has(room.last)
+    :offered_above(day) => free.has(day)
+    :no_day => free.is_empty()
+  }
+}
+
+// The trips at the gap's ends are the only ones that a pickup inside it has to stay between.
+proof fn opening_is_right(crews: Crews, round: Round, gap: Gap, offer: Offer) {
+  require gap.is_right(crews, round), gap.due_before < offer.due < gap.due_after
+  require is_among(gap.free, offer.opening)
+
+  claim is_sound(crews, round, offer)
+  claim if offer.opening is :no_day { has_no_day(crews, round, offer.due) }
+
+  prove every stretch: Span {
+    if surrounds(stretch, crews, round, offer.due) {
+      stretch.first <= gap.due_before and gap.due_after <= stretch.last
+    }
   }
 }
 
