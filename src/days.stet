@@ -1,5 +1,6 @@
 // Days as plain numbers, so that a round's rhythm is simple arithmetic across months and years.
 import time
+import ./year { first_of }
 
 // A count of days from Thursday, January 1, 1970.
 pub type Day = Int
@@ -47,7 +48,10 @@ pub fn on_or_before(day: Day, weekday: Weekday) -> Day {
 pub fn date_of(day: Day) -> time.Date { time.Date.from_day_number(day) }
 
 pub fn first_of_month(year: time.Year, month: time.Month) -> Day {
+  claim result == first_of(year, month)
+
   first = time.Date.of(year, month, 1) else panic("every month has a 1st")
+  proof time.day_number_matches_epoch_day(first)
   first.day_number()
 }
 

@@ -1,6 +1,7 @@
 // Holidays that are given by a yearly rule, and the days that they come to.
 import time
 import ./days { Day, Weekday, first_of_month, on_or_before, weekday_of }
+import ./year { first_of }
 
 // Which of a month's Mondays, say, is meant.
 pub type Ordinal = first | second | third | fourth | last
@@ -20,6 +21,12 @@ pub type Observance = nearest_weekday | monday_if_sunday | next_free_weekday
 pub data Rule { anchor: Anchor, shift: Shift = 0, observance: Observance? = none, name: Text }
 
 fn weekday_in(ordinal: Ordinal, weekday: Weekday, year: time.Year, month: time.Month) -> Day {
+  // It's that weekday, it's in the month, and the right number of others come before or after it.
+  spec start = first_of(year, month)
+  spec end = start + time.month_length(year, month)
+  claim weekday_of(result) == weekday and start <= result < end
+  claim if ordinal is :last { result + 7 >= end } else { (result - start) / 7 == Int(ordinal) }
+
   latest_date = match ordinal {
     :first => 7
     :second => 14
@@ -34,6 +41,9 @@ fn weekday_in(ordinal: Ordinal, weekday: Weekday, year: time.Year, month: time.M
 // Western Easter is the Sunday after the first full moon from March 21 on, by the Gregorian
 // calendar's table of moons. This follows Knuth, The Art of Computer Programming, section 1.3.2.
 fn easter(year: time.Year) -> Day {
+  // It's a Sunday from March 22 to April 25.
+  claim weekday_of(result) == :sunday and first_of(year, 3) + 21 <= result <= first_of(year, 4) + 24
+
   golden_number = year % 19 + 1
   century = year / 100 + 1
   dropped_leap_days = 3 * century / 4 - 12
@@ -58,8 +68,33 @@ fn Rule.own_day(self, year: time.Year) -> Day {
 
 fn Rule.observed_name(self) -> Text { "{@name} (observed)" }
 
+// Whether a holiday that's on `day` may be observed on `second`. Monday is 0.
+spec fn is_observed_on(observance: Observance, day: Day, second: Day) -> Bool {
+  weekday = (day + 3).floor_mod(7)
+  match observance {
+    :nearest_weekday => weekday == 5 and second == day - 1 or weekday == 6 and second == day + 1
+    :monday_if_sunday => weekday == 6 and second == day + 1
+    :next_free_weekday => weekday >= 5 and day < second < day + 7 and (second + 3).floor_mod(7) < 5
+  }
+}
+
 // Returns the second day for a holiday that's on `day`, given the holidays so far.
 fn observed_day(observance: Observance, day: Day, holidays: Map<Day, Text>) -> Day? {
+  claim if result is some(second) { is_observed_on(observance, day, second) }
+
+  // A free weekday is the first that there is.
+  claim if observance is :next_free_weekday {
+    (result is not some(second) or not holidays.has(second)) and every other: Day {
+      if is_observed_on(observance, day, other) and not holidays.has(other) {
+        result is some(first) and first <= other
+      }
+    }
+  } else {
+    every other: Day {
+      if is_observed_on(observance, day, other) { result == other }
+    }
+  }
+
   weekday = weekday_of(day)
   if weekday is not :saturday | :sunday { return none }
 
@@ -80,23 +115,54 @@ fn observed_day(observance: Observance, day: Day, holidays: Map<Day, Text>) -> D
 const listable_start = first_of_month(1, 1)
 const listable_end = first_of_month(9999, 1)
 
+spec fn is_listable(day: Day) -> Bool { first_of(1, 1) <= day < first_of(9999, 1) }
+
 // A day keeps the first name that it's given.
 fn add_day(edit holidays: Map<Day, Text>, day: Day, name: Str) {
+  claim every other: Day {
+    holidays.has(other) == ((old holidays).has(other) or other == day and is_listable(day))
+  }
+
+  claim every other, kept in old holidays { holidays.get(other) == kept }
+
   if listable_start <= day < listable_end and not holidays.has(day) { holidays[day] = name }
 }
 
 // Adds the rules' days to the dated holidays. It adds every year's, since a choice or a run of
 // clashes can depend on any of them. The years 0 and 9999 count for the days that cross New Year.
 pub fn add_rule_days(edit holidays: Map<Day, Text>, rules: [Rule]) {
+  // A dated holiday is never lost or renamed.
+  claim every day, name in old holidays { holidays.get(day) == name }
+
+  // No rule misses a year.
+  claim every rule in rules {
+    every year in 0..10_000 {
+      if is_listable(rule.own_day(year)) { holidays.has(rule.own_day(year)) }
+    }
+  }
+
+  // Crews are never given a day off that no line accounts for.
+  claim are_accounted_for(holidays, old holidays, rules)
+
   for rule in rules {
-    for year in 0..10_000 { add_day(edit holidays, rule.own_day(year), rule.name) }
+    invariant are_accounted_for(holidays, old holidays, rules)
+
+    for year in 0..10_000 {
+      invariant are_accounted_for(holidays, old holidays, rules)
+
+      add_day(edit holidays, rule.own_day(year), rule.name)
+    }
   }
 
   // Those that look for a free day go last, in order of their own dates.
   var waiting = List<(Day, Size)>()
   for at, rule in rules {
+    invariant are_accounted_for(holidays, old holidays, rules) and are_waiting(waiting, rules)
+
     observance = rule.observance else continue
     for year in 0..10_000 {
+      invariant are_accounted_for(holidays, old holidays, rules) and are_waiting(waiting, rules)
+
       day = rule.own_day(year)
       if observance is :next_free_weekday {
         waiting.push((day, at))
@@ -108,8 +174,31 @@ pub fn add_rule_days(edit holidays: Map<Day, Text>, rules: [Rule]) {
 
   waiting.sort()
   for (day, at) in waiting {
+    invariant are_accounted_for(holidays, old holidays, rules)
+
     if observed_day(:next_free_weekday, day, holidays) is some(second) {
       add_day(edit holidays, second, rules[at].observed_name())
     }
+  }
+}
+
+// Whether each holiday is a dated one, or a rule's own day, or a day that a rule may observe.
+spec fn are_accounted_for(holidays: Map<Day, Text>, dated: Map<Day, Text>, rules: [Rule]) -> Bool {
+  every day, _ in holidays {
+    dated.has(day)
+      or is_listable(day) and any rule in rules {
+        any year in 0..10_000 {
+          day == rule.own_day(year)
+            or rule.observance is some(how) and is_observed_on(how, rule.own_day(year), day)
+        }
+      }
+  }
+}
+
+spec fn are_waiting(waiting: [(Day, Size)], rules: [Rule]) -> Bool {
+  every entry in waiting {
+    entry.1 < rules.size
+      and rules[entry.1].observance is some(:next_free_weekday)
+      and any year in 0..10_000 { entry.0 == rules[entry.1].own_day(year) }
   }
 }

@@ -6,6 +6,7 @@ import ./days { Day, Weekday, YearNumber, date_of, first_of_month, weekday_of }
 import ./holidays { Anchor, Rule, Shift, add_rule_days }
 import ./lines
 import ./rounds { Choice, Round }
+import ./year { first_of }
 
 pub data Schedule { town: Text?, crews: Crews, rounds: List<Round> }
 
@@ -89,6 +90,18 @@ pub fn Schedule.parse(text: Str) -> Schedule {
 
 // Returns the year's holidays in date order, whether or not crews work on their days.
 pub fn Schedule.holidays_in(self, year: YearNumber) -> List<(Day, Text)> {
+  claim every day in first_of(year, 1)..first_of(year + 1, 1) {
+    if @crews.holidays.has(day) {
+      any entry in result { entry.0 == day }
+    }
+  }
+
+  claim every entry in result {
+    first_of(year, 1) <= entry.0 < first_of(year + 1, 1) and @crews.holidays.get(entry.0) == entry.1
+  }
+
+  claim every at in 1..result.size { result[at - 1].0 < result[at].0 }
+
   var listed = List<(Day, Text)>()
   for day in first_of_month(year, 1)..first_of_month(year + 1, 1) {
     if @crews.holidays.get(day) is some(name) { listed.push((day, name)) }
@@ -227,6 +240,11 @@ fn missing(example: Str) -> Mistake {
 
 // An exception that takes out no rule's day is refused, since its date is likely to be a slip.
 fn ExceptionLine.apply(self, edit holidays: Map<Day, Text>, dated_line: Int?) {
+  // It takes out its own day, and changes no other.
+  claim succeeds == (dated_line is none and (old holidays).has(@day))
+  claim if succeeds { not holidays.has(@day) }
+  claim every day: Day { day == @day or holidays.get(day) == (old holidays).get(day) }
+
   if dated_line is some(number) {
     fail Mistake {
       line_number: @line_number,
