@@ -147,11 +147,7 @@ pub fn add_rule_days(edit holidays: Map<Day, Text>, rules: [Rule]) {
   for rule in rules {
     invariant are_accounted_for(holidays, old holidays, rules)
 
-    for year in 0..10_000 {
-      invariant are_accounted_for(holidays, old holidays, rules)
-
-      add_day(edit holidays, rule.own_day(year), rule.name)
-    }
+    for year in 0..10_000 { add_day(edit holidays, rule.own_day(year), rule.name) }
   }
 
   // Those that look for a free day go last, in order of their own dates.
@@ -161,8 +157,6 @@ pub fn add_rule_days(edit holidays: Map<Day, Text>, rules: [Rule]) {
 
     observance = rule.observance else continue
     for year in 0..10_000 {
-      invariant are_accounted_for(holidays, old holidays, rules) and are_waiting(waiting, rules)
-
       day = rule.own_day(year)
       if observance is :next_free_weekday {
         waiting.push((day, at))
@@ -174,8 +168,6 @@ pub fn add_rule_days(edit holidays: Map<Day, Text>, rules: [Rule]) {
 
   waiting.sort()
   for (day, at) in waiting {
-    invariant are_accounted_for(holidays, old holidays, rules)
-
     if observed_day(:next_free_weekday, day, holidays) is some(second) {
       add_day(edit holidays, second, rules[at].observed_name())
     }

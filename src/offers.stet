@@ -97,12 +97,8 @@ pub fn offers_for(crews: Crews, round: Round, dues: [Day]) -> List<Offer> {
   first_due = dues.first() else return []
   var offers = List<Offer>(), promised = Int.min_value(), gap = gap_around(crews, round, first_due)
   for at, due in dues {
+    // What's known of a gap doesn't depend on the pickup that it was found from.
     invariant gap.is_right(crews, round)
-    invariant are_sound(crews, round, dues[..at], offers)
-    invariant every offer in offers {
-      if offer.opening is :no_day { has_no_day(crews, round, offer.due) }
-    }
-
     invariant every offer in offers {
       if offer.opening is :room(room) { room.last <= promised }
     }

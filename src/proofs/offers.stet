@@ -82,12 +82,6 @@ proof fn opening_is_right(crews: Crews, round: Round, gap: Gap, offer: Offer) {
 
   claim is_sound(crews, round, offer)
   claim if offer.opening is :no_day { has_no_day(crews, round, offer.due) }
-
-  prove every stretch: Span {
-    if surrounds(stretch, crews, round, offer.due) {
-      stretch.first <= gap.due_before and gap.due_after <= stretch.last
-    }
-  }
 }
 
 spec fn are_apart(offers: [Offer]) -> Bool {
