@@ -45,3 +45,17 @@ for month in calendar.month_name[1:]:
 END
 
 test "$("$PROGRAM" never 2027 2>&1 | grep -c '^    combine')" = $(((3651694 + 6) / 7))
+
+# Every date is an observed rule, which gives nearly the most holidays that there can be.
+python3 - > daily <<'END'
+import datetime
+print("crews work: Mon Tue Wed Thu Fri Sat\nround Trash: every Monday")
+for days in range(365):
+    date = datetime.date(2027, 1, 1) + datetime.timedelta(days)
+    print(f"holiday every {date:%b %d} observed next free weekday: Closed")
+END
+
+# February 29, 2028 is a Tuesday, and the only free weekday in its week.
+"$PROGRAM" daily 2028 --holidays > out
+test "$(wc -l < out)" -eq 366
+test "$(grep observed out)" = "holiday 2028-02-29: Closed (observed)"
