@@ -24,8 +24,8 @@ calendar starts a new printed page. Here is a part of one:
 `[ ]` is a pickup, `< >` a moved pickup and `( )` a holiday.
 
 ## The schedule
-It's a text file, with its lines in any order. A line that starts with `#` is a comment. Keywords and
-weekdays can be in any case.
+It's a text file, with its lines in any order. A line that starts with `#` is a comment. Keywords,
+weekdays and months can be in any case.
 
     town: Maple Falls
     crews work: Mon Tue Wed Thu Fri Sat
@@ -34,23 +34,58 @@ weekdays can be in any case.
     round North trash: every Monday
     round North recycling: every other Monday including 2027-01-04
 
-    holiday 2026-12-25: Christmas Day
-    holiday 2027-01-18: Martin Luther King Jr. Day
-    holiday 2028-01-01: New Year's Day
+    holiday every January 1 observed nearest weekday: New Year's Day
+    holiday 2 days before every Easter: Good Friday
+    holiday every last Monday in May: Memorial Day
+    holiday every July 4 observed Monday if Sunday: Independence Day
+    holiday every fourth Thursday in November: Thanksgiving
+    holiday 1 day after every fourth Thursday in November: the day after Thanksgiving
+    holiday every December 25: Christmas Day
+
+    holiday 2027-06-11: the town's centennial
+    no holiday: 2027-12-31
 
 - `crews work` lists every day that crews can work, including any that's only for catching up.
 - `town` is optional. So is `week starts`, which is Monday unless you say otherwise. It sets both
   the grids' first column and where a week's delays stop.
 - For an alternate-week round, give any one of its usual days. The line stays right in every year.
-- List each holiday on the day that crews take off. Delays cross New Year, so include the December
-  before and the January after. You're warned if one of the three years has no holidays at all,
-  unless it's year 0 or 9999, which can't be listed.
+- Give each holiday by a rule, which holds in every year, or by the date that crews take off. Delays
+  cross New Year, so with dates, include the December before and the January after. You're warned
+  if one of the three years has no holidays at all, unless it's year 0 or 9999, which can't be listed.
 - You're also warned if YEAR's own holidays are all in January, or all in December, as happens when
   another year's schedule is reused. If your town's really are, ignore the warning. A list that's
   incomplete in any other way isn't noticed, so check it yourself.
 
 A holiday pushes its own day's rounds, and those later in that week, back by one working day. What
 doesn't fit in the week is collected at the start of the next, whose own rounds aren't held up.
+
+## Holidays by rule
+After `every` comes a month and day, other than February 29; or `first`, `second`, `third`, `fourth`
+or `last`, a weekday, `in` and a month; or `Easter`, which is Western Easter Sunday. Months are
+written in full or as three letters. Any rule may begin with 1 to 60 days `before` or `after`, and
+its days may cross New Year. They count as listed holidays everywhere, even for the warnings.
+
+A month and day with no `before` or `after` may end in one of these. Its own date stays a holiday,
+and when that's a Saturday or a Sunday, a second day is added, named "NAME (observed)".
+
+| Ending | Saturday adds | Sunday adds |
+|-|-|-|
+| `observed nearest weekday` | the Friday before | the Monday after |
+| `observed Monday if Sunday` | nothing | the Monday after |
+| `observed next free weekday` | the first day of the coming Monday to Friday that isn't yet a holiday, if any | the same |
+
+- Free weekdays are handed out after all other holidays, in order of the rules' own dates.
+- A day that's given twice is one day off. It takes its name from a dated line, or else the earliest
+  rule whose own date it is, or else the earliest that observes it.
+- `no holiday` takes one day out of those that the rules give. It's applied last, so it moves no
+  observed day. It's a mistake if no rule gives that day, or a dated line lists it.
+- It's also a mistake to repeat a `no holiday` line, or a rule, even with another name or ending.
+
+To check the list, run `pickups SCHEDULE YEAR --holidays`. In place of calendars, it prints each of
+YEAR's holidays once, in date order, with no questions or warnings. A schedule accepts its lines:
+
+    holiday 2027-07-04: Independence Day
+    holiday 2027-07-05: Independence Day (observed)
 
 ## When a delay runs into the next pickup
 No calendars are printed. For each such pickup you're shown the lines that would settle it. Add one
@@ -108,6 +143,20 @@ that they're held to is the one in Stet's standard library. That Python's grids 
 **The schedule** (src/schedule.stet). In one that's accepted, each round is due on a day that crews
 work, and each choice settles a clash. That it says what the clerk wrote is only tested.
 
+**The rules' days** (src/holidays.stet), before any exceptions are taken out:
+- A rule such as `last Monday in May` finds just that day. Easter is a Sunday from March 22 to
+  April 25. That it's the right Sunday is only tested, for every year, against a second method.
+  Finding a month and day, and counting days before or after, are only tested.
+- Each rule's own day is a holiday in every year, if it falls in the years 1 to 9998. No dated
+  holiday is lost or renamed.
+- Any other day that's added is in those years, and is one that a rule's ending allows for a date
+  on a weekend. For one date, the right observed day is found, given the holidays so far. That each
+  is then added, the order in which they're placed and the rules' days' names are only tested.
+
+**Exceptions and the list** (src/schedule.stet). Applying an exception takes out its day, and changes
+no other. The list for `--holidays` has each of the year's holidays once, in date order and under
+its name, and that run makes no calendar, question or warning. Writing its lines is only tested.
+
 **The warnings** (src/schedule.stet, src/main.stet). YEAR gets one exactly when it has no listed
 holidays, or they're all in January, or all in December. It's then sent to standard error before any
 calendar is printed. Another year gets one exactly when it's next to YEAR, is from 1 to 9998 and has
@@ -123,3 +172,5 @@ separate model:
 - src/clerk.tests checks each question's holidays, offered day and range. It answers them in mixes,
   some now and some later, and tries by itself each day that a question names.
 - src/warnings.tests checks all that's printed on standard error, for holidays in and around a year.
+- src/yearly_model.tests checks `--holidays` for made-up rules, dates and exceptions. It also checks
+  that rules give the same calendars, questions and warnings as their lists do.
