@@ -1,7 +1,10 @@
 # Notes
 
 ## Open questions about the spec
-None.
+- May an extra pickup be on a holiday, or on a day when crews don't work? Holidays don't delay one,
+  but rule 2 forbids printing it there. So for now its line is a mistake.
+- What if the round already goes out on an extra pickup's date? One mark for both would lose a
+  pickup, against rules 1 and 9. So for now that's a mistake too.
 
 ## Rules that must always hold
 1. No pickup vanishes or appears twice, even if holidays fall back to back or a delay crosses into
@@ -16,6 +19,7 @@ None.
    without a warning.
 8. A schedule with rules gives exactly the calendars, questions and warnings that it would with
    every year's `--holidays` lines in place of its own `holiday` and `no holiday` lines.
+9. An extra pickup never moves or removes any other pickup.
 
 ## Other rules
 - A delay that spills past the end of the week shares a day with the next week's rounds. With
@@ -34,9 +38,15 @@ None.
   Each offer leaves room for the ones above it, so any mix of the offered lines can be added at once.
 - So can any mix of the days that are said to do. If the round's next question is about the same gap
   between two trips, a range stops at the offered day, and the days after it go to that question.
+- A day with one of the round's extra pickups isn't free. It's never offered, and a range that
+  includes it names it as an exception.
 - If the offers above take all of a pickup's days, it gets no `move` line. The clerk is told of the
   last such day, and what it depends on. "No working day left" means that no move would be accepted.
 - A pickup that's moved to its own usual day is marked as a usual one, and isn't explained.
+- An extra pickup isn't the round's "next pickup". A delay or a move may pass it, and nothing is
+  combined with it. It may be on a usual day whose own pickup is collected on another.
+- If a usual, delayed or moved pickup is on an extra one's date, the mistake is on the `extra` line,
+  whichever comes first.
 - A `combine` or `move` line that settles no clash is a mistake, whatever its year.
 - So is a second line for the same round, holiday date, holiday rule, exception, pickup or setting.
   Only the first mistake that's found is reported.
