@@ -15,11 +15,14 @@ pub type Line =
   | holiday_rule(Rule)
   | no_holiday(Day)
   | choice(round: Text, due: Day, choice: Choice)
+  | extra(round: Text, day: Day)
 
 pub data BadLine { message: Text }
 
 pub fn parse(raw: Str) -> Line {
-  claim if succeeds and result is :round(round) { round.choices.is_empty() }
+  claim if succeeds and result is :round(round) {
+    round.choices.is_empty() and round.extras.is_empty()
+  }
 
   spaced = raw.replace("\t", " ")
   line = unicode.trim(spaced)
@@ -53,6 +56,7 @@ pub fn parse(raw: Str) -> Line {
         :choice(parse_name(subject else "", "round"), parse_day(due), :move(parse_day(day)))
       else => fail expected("move NAME: 2027-12-27 to 2027-12-24")
     }
+    ["extra", ..] => :extra(parse_name(subject else "", "round"), parse_day(value))
     else => fail unknown_line()
   }
 }
@@ -62,7 +66,7 @@ fn ends_a_line(char: Char) -> Bool { char is '\n'..='\r' | '\u{85}' | '\u{2028}'
 fn unknown_line() -> BadLine {
   expected(
     "town:, crews work:, week starts:, round NAME:, holiday DATE:, holiday RULE:, no holiday:, "
-      + "combine NAME: or move NAME:"
+      + "combine NAME:, move NAME: or extra NAME:"
   )
 }
 

@@ -12,6 +12,7 @@ test "each kind of line" {
   expect parse("combine Route #3: 2027-12-27") == :choice("Route #3", on("2027-12-27"), :combine)
   expect parse("move Trash: 2027-12-27 to 2027-12-24")
     == :choice("Trash", on("2027-12-27"), :move(on("2027-12-24")))
+  expect parse("extra North recycling: 2027-12-27") == :extra("North recycling", on("2027-12-27"))
 }
 
 test "a move line can be in capitals" {
@@ -37,6 +38,7 @@ test "every keyword can be in any case" (capitals: u64) {
     "no holiday: 2027-12-24",
     "combine *: 2027-08-02",
     "move *: 2027-08-02 to 2027-07-31",
+    "extra *: 2027-12-27",
   ] {
     var typed = ""
     for at in 0..form.size {
@@ -78,6 +80,13 @@ test "a mistake is explained" {
     ("round A: every other Monday including 2027-01-05", "2027-01-05 is a Tuesday, not a Monday"),
     ("move A: 2027-01-04", "expected move NAME: 2027-12-27 to 2027-12-24"),
     ("move A: 2027-01-04 AT 2027-01-02", "expected move NAME: 2027-12-27 to 2027-12-24"),
+    ("extra: 2027-12-27", "the round needs a name"),
+    ("extra A:", `expected a real date such as 2027-01-31, not ""`),
+    ("extra A: 9999-01-01", "expected a year from 1 to 9998, not 9999"),
+    (
+      "extra A: 2027-12-27 2027-12-28",
+      `expected a real date such as 2027-01-31, not "2027-12-27 2027-12-28"`,
+    ),
   )
 
   expect parse(line) fails BadLine { message }

@@ -13,6 +13,7 @@ pub data Round {
   rhythm: Rhythm,
   anchor: Day,  // Any one day on which it's due. The rhythm runs both ways from there.
   choices: Map<Day, Choice> = Map(),  // by the day that the pickup is due
+  extras: Set<Day> = Set(),  // the days on which the office sends it out once more
 }
 
 pub type Fate =

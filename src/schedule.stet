@@ -15,6 +15,7 @@ pub data Mistake { line_number: Int?, message: Text }
 
 data ExceptionLine { line_number: Int, day: Day }
 data ChoiceLine { line_number: Int, round: Text, due: Day, choice: Choice }
+data ExtraLine { line_number: Int, round: Text, day: Day }
 
 // The round is due on a day that crews work, so only a holiday can delay it. Each of its choices
 // settles a clash, so none is ignored.
@@ -30,7 +31,7 @@ pub fn Schedule.parse(text: Str) -> Schedule {
 
   var town: Text? = none, rounds = List<Round>(), choices = List<ChoiceLine>()
   var crews = Crews { workdays: Set(), holidays: Map(), week_start: :monday }
-  var rules = List<Rule>(), exceptions = List<ExceptionLine>()
+  var rules = List<Rule>(), exceptions = List<ExceptionLine>(), extras = List<ExtraLine>()
   var line_numbers = Map<Subject, Int>()
   for at, raw in text.trim_prefix("\u{feff}").lines() {
     invariant every round in rounds { round.choices.is_empty() }
@@ -53,6 +54,7 @@ pub fn Schedule.parse(text: Str) -> Schedule {
       :holiday_rule(rule) => rules.push(rule)
       :no_holiday(day) => exceptions.push(ExceptionLine { line_number, day })
       :choice(round, due, choice) => choices.push(ChoiceLine { line_number, round, due, choice })
+      :extra(round, day) => extras.push(ExtraLine { line_number, round, day })
     }
   }
 
@@ -78,9 +80,13 @@ pub fn Schedule.parse(text: Str) -> Schedule {
     }
   }
 
+  for line in extras {
+    at = find_round(positions, line.round, line.line_number)
+    rounds[at].extras.add(line.day)
+  }
+
   for line in choices {
-    at = positions.get(unicode.name_key(line.round))
-      else fail line.mistake("there's no round named {line.round}")
+    at = find_round(positions, line.round, line.line_number)
     line.check(crews, rounds[at])
     rounds[at].choices[line.due] = line.choice
   }
@@ -206,6 +212,7 @@ type Subject =
   | holiday_rule(Anchor, Shift)
   | no_holiday(Day)
   | choice(Text, Day)
+  | extra(Text, Day)
 
 fn subject_of(line: lines.Line) -> Subject? {
   match line {
@@ -218,6 +225,7 @@ fn subject_of(line: lines.Line) -> Subject? {
     :holiday_rule(rule) => :holiday_rule(rule.anchor, rule.shift)
     :no_holiday(day) => :no_holiday(day)
     :choice(round, due, _) => :choice(unicode.name_key(round), due)
+    :extra(round, day) => :extra(unicode.name_key(round), day)
   }
 }
 
@@ -231,11 +239,17 @@ fn Subject.description(self) -> Str {
     :holiday_rule(_, _) => "a holiday by this rule"
     :no_holiday(_) => "an exception for this date"
     :choice(_, _) => "a choice for this pickup"
+    :extra(_, _) => "this round an extra pickup on this date"
   }
 }
 
 fn missing(example: Str) -> Mistake {
   Mistake { line_number: none, message: "the schedule needs a line such as \"{example}\"" }
+}
+
+fn find_round(positions: Map<Text, Int>, name: Str, line_number: Int) -> Int {
+  positions.get(unicode.name_key(name))
+    else fail Mistake { line_number, message: "there's no round named {name}" }
 }
 
 // An exception that takes out no rule's day is refused, since its date is likely to be a slip.

@@ -67,6 +67,20 @@ test "a choice finds its round, however the name is capitalized" {
   expect schedule.rounds[0].choices.get(on("2027-01-18")) == :combine
 }
 
+test "an extra pickup finds its round, wherever its line is" {
+  schedule = Schedule.parse("""
+    extra GLASS: 2027-06-01
+    crews work: Mon Tue
+    round Trash: every Monday
+    round Glass: every Monday
+    extra trash: 2027-06-01
+    extra Glass: 9998-12-29
+    """)
+
+  expect schedule.rounds.map(round => round.extras.keys())
+    == [[on("2027-06-01")], [on("2027-06-01"), on("9998-12-29")]]
+}
+
 test "a line that doesn't fit with the others is refused" {
   (line, message) = each(
     ("holiday 2027-01-19:", "the holiday needs a name"),
@@ -138,6 +152,7 @@ test "damaged input is read or refused, and never crashes" (position: u16, new_b
     one_clash,
     "\ntown: É\nweek starts: Sun\nround B: every other Mon including 2027-01-04",
     "\nmove Trash: 2027-01-18 to 2027-01-11",
+    "\nextra B: 2027-01-11",
   ])
 
   at = Int(position) % bytes.size
