@@ -13,6 +13,18 @@ const elm = """
   holiday every December 25: Christmas Day
   """
 
+// The pickup that's due on August 2 runs into the next one.
+const shutdown = """
+  crews work: Mon Tue Wed Thu Fri Sat
+  round Trash: every Monday
+  holiday 2027-08-02: the strike
+  holiday 2027-08-03: the strike
+  holiday 2027-08-04: the strike
+  holiday 2027-08-05: the strike
+  holiday 2027-08-06: the strike
+  holiday 2027-08-07: the strike
+  """
+
 fn with_schedule(schedule: [u8], scene: fn()) {
   scenarios.run(main.main, autostart: false, files: [("town", schedule)], scene)
 }
@@ -49,6 +61,44 @@ test "a mistake in an extra line is reported with its line, whatever the year" w
   )
 
   expect_mistake("{elm}\n{first}\n{second}", "line 10: {message}")
+}
+
+test "an extra pickup can't be on a day off" with scenarios {
+  (date, message) = each(
+    ("2027-12-26", "crews don't work on Sundays"),
+    ("2027-12-25", "crews are off that day, for Christmas Day"),
+    ("2040-11-22", "crews are off that day, for Thanksgiving"),
+  )
+
+  expect_mistake("extra North recycling: {date}\n{elm}", "line 1: {message}")
+}
+
+test "an extra pickup can be on a day that an exception frees" with scenarios {
+  with_schedule("{elm}\nextra North recycling: 2027-12-25\nno holiday: 2027-12-25", () => {
+    expect run_command("town 2027").exit_code == 0
+  })
+}
+
+test "an extra pickup can't share a day with a usual or a delayed one" with scenarios {
+  (date, due) =
+    each(("2027-12-20", "2027-12-20"), ("2029-01-02", "2029-01-01"), ("2030-01-02", "2029-12-31"))
+
+  expect_mistake(
+    "extra north recycling: {date}\n{elm}\nholiday 2029-12-31: New Year's Eve",
+    "line 1: North recycling already goes out that day, for the pickup due {due}",
+  )
+}
+
+test "an extra pickup can't share a day with a moved one" with scenarios {
+  (lines, extra_line, move_line) = each(
+    ("extra TRASH: 2027-07-31\nmove Trash: 2027-08-02 to 2027-07-31", 9, 10),
+    ("move trash: 2027-08-02 to 2027-07-31\nextra Trash: 2027-07-31", 10, 9),
+  )
+
+  expect_mistake(
+    "{shutdown}\n{lines}",
+    "line {extra_line}: line {move_line} already moves one of this round's pickups to this date",
+  )
 }
 
 test "--holidays says nothing of extra pickups" with scenarios {

@@ -73,21 +73,26 @@ pub fn Schedule.parse(text: Str) -> Schedule {
     key = unicode.name_key(round.name)
     positions[key] = at
     if not crews.is_workday(round.anchor) {
-      fail Mistake {
-        line_number: line_numbers.get(:round(key)),
-        message: "crews don't work on {weekday_of(round.anchor).title}s",
-      }
+      fail Mistake { line_number: line_numbers.get(:round(key)), message: no_work_on(round.anchor) }
     }
   }
 
   for line in extras {
     at = find_round(positions, line.round, line.line_number)
+    line.check(crews, rounds[at])
     rounds[at].extras.add(line.day)
   }
 
   for line in choices {
     at = find_round(positions, line.round, line.line_number)
     line.check(crews, rounds[at])
+    if line.choice is :move(day) and rounds[at].extras.has(day) {
+      fail Mistake {
+        line_number: line_numbers.get(:extra(unicode.name_key(line.round), day)),
+        message: "line {line.line_number} already moves one of this round's pickups to this date",
+      }
+    }
+
     rounds[at].choices[line.due] = line.choice
   }
 
@@ -247,6 +252,8 @@ fn missing(example: Str) -> Mistake {
   Mistake { line_number: none, message: "the schedule needs a line such as \"{example}\"" }
 }
 
+fn no_work_on(day: Day) -> Text { "crews don't work on {weekday_of(day).title}s" }
+
 fn find_round(positions: Map<Text, Int>, name: Str, line_number: Int) -> Int {
   positions.get(unicode.name_key(name))
     else fail Mistake { line_number, message: "there's no round named {name}" }
@@ -285,5 +292,21 @@ fn ChoiceLine.check(self, crews: Crews, round: Round) {
 }
 
 fn ChoiceLine.mistake(self, message: Str) -> Mistake {
+  Mistake { line_number: @line_number, message }
+}
+
+// Nothing moves an extra pickup, and it moves no other, so it needs an open day to itself.
+fn ExtraLine.check(self, crews: Crews, round: Round) {
+  if not crews.is_workday(@day) { fail @mistake(no_work_on(@day)) }
+  if crews.holidays.get(@day) is some(name) { fail @mistake("crews are off that day, for {name}") }
+
+  // A delay ends before the next pickup is due, so no earlier one can reach this day.
+  due = round.latest_due(@day)
+  if round.fate(crews, due) is :by_rule(day) and day == @day {
+    fail @mistake("{round.name} already goes out that day, for the pickup due {date_of(due)}")
+  }
+}
+
+fn ExtraLine.mistake(self, message: Str) -> Mistake {
   Mistake { line_number: @line_number, message }
 }
