@@ -2,6 +2,11 @@
 import server/scenarios { CommandResult, run_command }
 import ./main
 
+const extra_2027: [u8] = embed "../test/elm/extra-2027.out"
+const extras_2027: [u8] = embed "../test/elm/extras-2027.out"
+const no_extra_2028: [u8] = embed "../test/elm/no-extra-2028.out"
+const extra_ends_2027: [u8] = embed "../test/elm/extra-ends-2027.out"
+
 const elm = """
   town: Elm
   crews work: Mon Tue Wed Thu Fri Sat
@@ -41,6 +46,42 @@ fn expect_mistake(schedule: Str, message: Str) {
   })
 }
 
+test "an extra pickup is marked, counted and listed, in its own year alone" with scenarios {
+  schedule = "{elm}\nextra North recycling: 2027-12-27\nextra North recycling: 2029-01-05"
+  with_schedule(schedule, () => {
+    expect run_command("town 2027") == printed(extra_2027)
+    expect run_command("town 2028") == printed(no_extra_2028)
+  })
+}
+
+test "extra pickups are listed in order, on their own round's calendar alone" with scenarios {
+  schedule = """
+    EXTRA north TRASH: 2027-12-30
+    round North trash: every Monday
+    {elm}
+    extra North trash: 2027-06-02
+    extra North trash: 2028-04-22
+    Extra North Trash: 2027-04-24
+    """
+
+  with_schedule(schedule, () => { expect run_command("town 2027") == printed(extras_2027) })
+}
+
+test "extra pickups can be on a year's first and last days, and for two rounds" with scenarios {
+  schedule = """
+    crews work: Mon Tue Wed Thu Fri Sat
+    week starts: Monday
+    round North trash: every Monday
+    extra North trash: 2027-01-01
+    extra North trash: 2027-12-31
+    round North recycling: every other Monday including 2027-01-04
+    extra North recycling: 2027-12-31
+    holiday every fourth Thursday in November: Thanksgiving
+    """
+
+  with_schedule(schedule, () => { expect run_command("town 2027") == printed(extra_ends_2027) })
+}
+
 test "a mistake in an extra line is reported with its line, whatever the year" with scenarios {
   (first, second, message) = each(
     (
@@ -75,7 +116,7 @@ test "an extra pickup can't be on a day off" with scenarios {
 
 test "an extra pickup can be on a day that an exception frees" with scenarios {
   with_schedule("{elm}\nextra North recycling: 2027-12-25\nno holiday: 2027-12-25", () => {
-    expect run_command("town 2027").exit_code == 0
+    expect run_command("town 2027").stdout.contains(`[20] 21  22  23  24 {25}`)
   })
 }
 

@@ -4,7 +4,7 @@ import ./days { Day, date_of, full_date, short_date, weekday_of }
 import ./plan { Span, Trip, are_in_order, trips_around }
 import ./rounds { Round }
 
-pub type Mark = plain | holiday | pickup | moved_pickup
+pub type Mark = plain | holiday | pickup | moved_pickup | extra_pickup
 
 // The explanation for one pickup that isn't on its usual day.
 pub data Note { from: Text, to: Text, reason: Text }
@@ -15,6 +15,7 @@ pub data Sheet {
   span: Span,
   marks: List<Mark>,  // one for each day of the span
   notes: List<Note>,
+  extras: List<Day>,  // the span's extra pickups, in order
 }
 
 // Says what a day's mark means to a resident, from the schedule alone.
@@ -45,25 +46,28 @@ pub fn Sheet.of(crews: Crews, round: Round, span: Span) -> Sheet {
   }
 
   trips = trips_around(crews, round, span)
-  marks = marks_for(crews, trips, span)
+  extras = round.extras.keys().filter(day => span.has(day)).sorted()
+  marks = marks_for(crews, trips, round.extras, span)
   often = match round.rhythm {
     :weekly => "Every"
     :alternate_weeks => "Every other"
   }
 
-  count = trips.count(trip => span.has(trip.day)).with_noun("collection day", "collection days")
+  total = trips.count(trip => span.has(trip.day)) + extras.size
+  count = total.with_noun("collection day", "collection days")
   Sheet {
     name: round.name,
     summary: "{often} {weekday_of(round.anchor).title}, {count} in all",
     span,
     marks,
     notes: trips.flat_map(trip => notes_for(crews, round, trip, span)),
+    extras,
   }
 }
 
 pub fn Sheet.mark(self, day: Day) -> Mark { @marks[day - @span.first] }
 
-fn marks_for(crews: Crews, trips: [Trip], span: Span) -> List<Mark> {
+fn marks_for(crews: Crews, trips: [Trip], extras: Set<Day>, span: Span) -> List<Mark> {
   proved require are_in_order(trips)
 
   // A day is marked for a pickup exactly when the crew comes.
@@ -87,6 +91,7 @@ fn marks_for(crews: Crews, trips: [Trip], span: Span) -> List<Mark> {
   for day in span.first..span.last + 1 {
     marks.push(match trips.first_where(trip => trip.day == day) {
       some(trip) => if trip.due == day { :pickup } else { :moved_pickup }
+      none if extras.has(day) => :extra_pickup
       none => if crews.holidays.has(day) { :holiday } else { :plain }
     })
   }

@@ -70,3 +70,14 @@ test "a pickup that the clerk keeps on its usual day looks like any other" {
   expect sheet.mark(on("2027-08-07")) == :pickup
   expect sheet.notes.map(note => note.from) == ["Sat Aug 14"]
 }
+
+test "an extra pickup can be on the usual day of a delayed one, which stays delayed" {
+  crews = crews_off(["2027-05-31"])
+  usual = sheet_for(2027, crews, weekly("2027-06-01"))
+  sheet =
+    sheet_for(2027, crews, Round { ..weekly("2027-06-01"), extras: Set.of([on("2027-06-01")]) })
+  expect sheet.summary == "Every Tuesday, 53 collection days in all"
+  expect sheet.notes == usual.notes
+  expect ["2027-06-01", "2027-06-02"].map(date => sheet.mark(on(date)))
+    == [:extra_pickup, :moved_pickup]
+}

@@ -1,6 +1,7 @@
 // Lays out calendars as plain text, with two months side by side.
 import unicode
 import unicode/wrapping
+import ./days { short_date }
 import ./grids { Cell }
 import ./sheet { Mark, Note, Sheet }
 import ./year { Month, Year }
@@ -20,7 +21,8 @@ fn calendar(town: Text?, year: Year, sheet: Sheet) -> Text {
   lines.push("{sheet.name}, {year.number}")
   lines.push(sheet.summary)
   lines.push("")
-  lines.push("[  ] pickup    <  > moved pickup    (  ) holiday")
+  extra_key = if sheet.extras.is_empty() { "" } else { `    {  } extra pickup` }
+  lines.push("[  ] pickup    <  > moved pickup    (  ) holiday{extra_key}")
 
   for pair in year.months.chunks(2) {
     left = month_lines(pair[0], sheet)
@@ -34,6 +36,12 @@ fn calendar(town: Text?, year: Year, sheet: Sheet) -> Text {
   lines.push("")
   lines.push(if sheet.notes.is_empty() { "No pickups are moved." } else { "Moved pickups" })
   for note in sheet.notes { lines.append(note_lines(note)) }
+  if not sheet.extras.is_empty() {
+    lines.push("")
+    lines.push("Extra pickups")
+    for day in sheet.extras { lines.push("  {short_date(day)}") }
+  }
+
   lines.map(line => "{line.trim_end()}\n").join("")
 }
 
@@ -61,6 +69,7 @@ table brackets(mark: Mark) -> (Str, Str) {
   :holiday      => ("(", ")")
   :pickup       => ("[", "]")
   :moved_pickup => ("<", ">")
+  :extra_pickup => (`{`, `}`)
 }
 
 fn note_lines(note: Note) -> List<Text> {
