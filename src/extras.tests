@@ -1,5 +1,5 @@
 // Runs the real main on schedules that have extra pickups.
-import server/scenarios { CommandResult, run_command }
+import server/scenarios { CommandResult, run_command, write_file }
 import ./main
 
 const extra_2027: [u8] = embed "../test/elm/extra-2027.out"
@@ -140,6 +140,42 @@ test "an extra pickup can't share a day with a moved one" with scenarios {
     "{shutdown}\n{lines}",
     "line {extra_line}: line {move_line} already moves one of this round's pickups to this date",
   )
+}
+
+fn with_july_extras(days: [Int]) -> Text {
+  shutdown + days.map(day => "\nextra Trash: 2027-07-{day}").join("")
+}
+
+test "an extra pickup's day isn't offered for a move, or said to do" with scenarios {
+  with_schedule(with_july_extras([31, 29, 28]), () => {
+    result = run_command("town 2027")
+    expect result.exit_code == 3 and result.stderr.ends_with("""
+          move Trash: 2027-08-02 to 2027-07-30
+      Any working day from 2027-07-27 to 2027-07-30 will do, except where the round
+      has an extra pickup: 2027-07-28, 2027-07-29.
+
+      """)
+
+    for day in [27, 30] {
+      write_file(
+        "town",
+        "{with_july_extras([31, 29, 28])}\nmove Trash: 2027-08-02 to 2027-07-{day}",
+      )
+      expect run_command("town 2027").stdout.contains("Every Monday, 55 collection days in all")
+    }
+  })
+}
+
+test "extra pickups can take every free day, and settle no clash" with scenarios {
+  schedule = with_july_extras([27, 28, 29, 30, 31])
+  with_schedule(schedule, () => {
+    result = run_command("town 2027")
+    expect result.exit_code == 3
+    expect result.stderr.ends_with("There's no working day left for a trip of its own.\n")
+
+    write_file("town", "{schedule}\ncombine Trash: 2027-08-02")
+    expect run_command("town 2027").stdout.contains("Mon Aug 2 -> Mon Aug 9: Combined with")
+  })
 }
 
 test "--holidays says nothing of extra pickups" with scenarios {

@@ -7,8 +7,19 @@ import ./plan { Problem, Span, trips_around }
 import ./rounds { Round }
 import ./year { first_of }
 
-// Any open day from `first` to `last` would do for a trip, and `nearest` is the one to suggest.
+// Any open day from `first` to `last` would do for a trip, unless the round has an extra pickup on
+// it. `nearest` is the one to suggest.
 pub data Room { first: Day, nearest: Day, last: Day }
+
+// Returns the days in the room that the round's extra pickups take, in order.
+pub fn Room.taken_days(self, round: Round) -> List<Day> {
+  var taken = List<Day>()
+  for day in @first..@last + 1 {
+    if round.extras.has(day) { taken.push(day) }
+  }
+
+  taken
+}
 
 // Where a pickup could have a trip of its own.
 pub type Opening =
@@ -124,7 +135,7 @@ fn gap_around(crews: Crews, round: Round, due: Day) -> Gap {
 
   (due_before, before) = nearest_trip(crews, round, due, -round.period())
   (due_after, after) = nearest_trip(crews, round, due, round.period())
-  Gap { due_before, before, due_after, after, free: free_days(crews, before, after) }
+  Gap { due_before, before, due_after, after, free: free_days(crews, round, before, after) }
 }
 
 // If a later pickup needs a day in the same gap, it's left all of those after the suggested one.
@@ -144,12 +155,13 @@ fn opening_among(free: [Day], promised: Day, due: Day, shares_gap: Bool) -> Open
   :room(Room { first: left[0], nearest, last: if shares_gap { nearest } else { last } })
 }
 
-// Returns the open days between these two, if a schedule can name them.
-fn free_days(crews: Crews, before: Day, after: Day) -> List<Day> {
+// Returns the open days between these two that have no extra pickup, if a schedule can name them.
+fn free_days(crews: Crews, round: Round, before: Day, after: Day) -> List<Day> {
   claim are_free_days(crews, before, after, result)
 
   var free = List<Day>()
   for day in before + 1..after {
+    if round.extras.has(day) { continue }
     if crews.is_open(day) and YearNumber.of(date_of(day).year) is not none { free.push(day) }
   }
 

@@ -1,7 +1,7 @@
 // Asks the clerk what to do about a pickup whose delay would run into the next one.
 import ./crews { Crews }
 import ./days { date_of, full_date }
-import ./offers { Offer, offers_for }
+import ./offers { Offer, Room, offers_for }
 import ./plan { Problem }
 import ./rounds { Round }
 
@@ -42,9 +42,7 @@ fn question(crews: Crews, round: Round, offer: Offer) -> Text {
     :room(room) => {
       text += "\nOr to give it a trip of its own, add this one:"
       text += "\n    move {round.name}: {date_of(due)} to {date_of(room.nearest)}"
-      if room.first < room.last {
-        text += "\nAny working day from {date_of(room.first)} to {date_of(room.last)} will do."
-      }
+      if room.first < room.last { text += "\n{other_days(round, room)}" }
     }
     :offered_above(day) => {
       text += "\nThe moves offered above leave no day for a trip of its own. It can be moved to"
@@ -54,4 +52,11 @@ fn question(crews: Crews, round: Round, offer: Offer) -> Text {
   }
 
   text
+}
+
+fn other_days(round: Round, room: Room) -> Text {
+  range = "Any working day from {date_of(room.first)} to {date_of(room.last)} will do"
+  taken = room.taken_days(round).map(day => "{date_of(day)}")
+  if taken.is_empty() { return "{range}." }
+  "{range}, except where the round\nhas an extra pickup: {taken.join(", ")}."
 }
