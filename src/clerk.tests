@@ -19,6 +19,13 @@ type Replies = List<Reply> where it.size > 0
 
 fn dates_in(line: Str) -> List<Date> { line.words().filter_map(word => Date.parse(word)) }
 
+fn days_in_range(town: Town, range: Str, excepted: [Date]) -> List<Date> {
+  [first, last] = dates_in(range) else panic("a range has two ends")
+  expect first < last and town.is_open(first) and town.is_open(last)
+  expect excepted.all(date => first < date < last)
+  first.through(last).filter(date => town.is_open(date) and not excepted.has(date))
+}
+
 fn read_question(town: Town, text: Str) -> Question {
   [problem, cause, _, combine_line, ..] = text.lines() else panic("a question has these lines")
   route = town.routes().first_where(route => problem.starts_with("{route.name}:"))
@@ -36,10 +43,11 @@ fn read_question(town: Town, text: Str) -> Question {
       (none, [])
     }
     [_, line] => (copy line, [dates_in(line)[1]])
-    [_, line, range] => {
-      [first, last] = dates_in(range) else panic("a range has two ends")
-      expect first < last and town.is_open(first) and town.is_open(last)
-      (copy line, first.through(last).filter(date => town.is_open(date)))
+    [_, line, range] => (copy line, days_in_range(town, range, []))
+    [_, line, range, exceptions] => {
+      excepted = dates_in(exceptions.replace(",", "").trim_suffix("."))
+      expect not excepted.is_empty()
+      (copy line, days_in_range(town, range, excepted))
     }
     else => panic("a question ends in one of those ways")
   }
@@ -57,7 +65,8 @@ fn ask(town: Town, schedule: Str) -> List<Question> {
   result.stderr.split_text("\n\n").list()[1..].map(text => read_question(town, text))
 }
 
-// The working days after all of the round's earlier trips, and before all of its later ones.
+// The working days after all of the round's earlier trips, and before all of its later ones, apart
+// from those of its extra pickups.
 fn free_days(town: Town, answers: Answers, route: Route, due: Date) -> List<Date> {
   var earlier = List<Date>(), later = List<Date>()
   for other in route.dues() {
@@ -66,7 +75,9 @@ fn free_days(town: Town, answers: Answers, route: Route, due: Date) -> List<Date
   }
 
   (some(before), some(after)) = (earlier.max(), later.min()) else panic("the holidays end")
-  before.through(after).filter(date => before < date < after and town.is_open(date))
+  extras = town.extra_days(route)
+  before.through(after)
+    .filter(date => before < date < after and town.is_open(date) and not extras.has(date))
 }
 
 // Each offer is the nearest day that's free if the offers above it are taken. Every free day is

@@ -12,11 +12,14 @@ data Page {
   summary: Text,
   dates: List<Text>,  // such as "2027-01-19 Tu <>", with the column's heading and the brackets
   notes: List<Text>,
+  key: Text,
+  extras: List<Text>,
 }
 
 fn read_page(printed: Str, year: Int) -> Page {
-  blocks = printed.split_text("\n\n").list()
-  [heading, _key, .., moved] = blocks else panic("a page has a heading, a key and notes")
+  (body, extras) = printed.cut_text("\nExtra pickups\n")
+  blocks = body.split_text("\n\n").list()
+  [heading, key, .., moved] = blocks else panic("a page has a heading, a key and notes")
   [title, summary] = heading.lines() else panic("a heading has two lines")
   var dates = List<Text>()
   for pair in blocks[2..blocks.size - 1] {
@@ -26,7 +29,14 @@ fn read_page(printed: Str, year: Int) -> Page {
   }
 
   notes = moved.replace("\n      ", " ")
-  Page { title, summary, dates, notes: notes.lines().map(line => copy line.trim()) }
+  Page {
+    title,
+    summary,
+    dates,
+    notes: notes.lines().map(line => copy line.trim()),
+    key,
+    extras: (extras else "").lines().map(line => copy line),
+  }
 }
 
 fn read_month(lines: [Str], year: Int) -> List<Text> {
@@ -104,16 +114,25 @@ fn expected_page(town: Town, route: Route, collected: [Pickup], year: Int) -> Pa
     }
   }
 
+  // Each extra pickup has a day to itself, so it adds one to the count.
+  extras = town.extra_days(route).filter(date => date.year == year).sorted()
+  count = brackets.size + extras.size
+  for date in extras { brackets[date] = `{}` }
+
+  var key = "[  ] pickup    <  > moved pickup    (  ) holiday"
+  if not extras.is_empty() { key += `    {  } extra pickup` }
   often = if route.period == 14 { "Every other" } else { "Every" }
   notes.insert(0, if notes.is_empty() { "No pickups are moved." } else { "Moved pickups" })
   Page {
     title: "{route.name}, {year}",
-    summary: "{often} {weekday_name(route.anchor)}, {brackets.size} collection days in all",
+    summary: "{often} {weekday_name(route.anchor)}, {count} collection days in all",
     dates: new_year(year).through(plus(new_year(year + 1), -1)).map(date => {
       unmarked = if town.holiday_on(date) is none { "  " } else { "()" }
       "{date} {weekday_name(date)[..2]} {brackets.get(date) else unmarked}"
     }),
     notes,
+    key,
+    extras: extras.map(date => "  {spelled(date, year)}"),
   }
 }
 
@@ -132,12 +151,37 @@ test "two years' printed calendars agree with a model" (town: Town, moves: u8) w
 
       collected = pickups(town, route, answers)
       expect collected.all(pickup => town.is_open(pickup.day))
+      expect not town.extra_days(route).any(date => collected.any(pickup => pickup.day == date))
       for year, calendars in printed {
         page = read_page(calendars.split_text("\x0c\n").list()[at], year)
         expected = expected_page(town, route, collected, year)
         expect (page.title, page.summary) == (expected.title, expected.summary)
         expect page.notes == expected.notes
         expect page.dates == expected.dates
+        expect (page.key, page.extras) == (expected.key, expected.extras)
+      }
+    }
+  })
+}
+
+test "an extra line is accepted just if its day is open and free" (town: Town, moves: u8)
+    with scenarios {
+  scenarios.run(main.main, autostart: false, () => {
+    var schedule = town.schedule(), answers = Answers()
+    for year in [town.year - 1, town.year] {
+      _ = print_year(year, edit schedule, edit answers, moves)
+    }
+
+    route = town.routes()[0]
+    taken = pickups(town, route, answers).map(pickup => pickup.day) + town.extra_days(route)
+    for date in plus(new_year(town.year), -14).through(plus(new_year(town.year), 14)) {
+      write_file("town", "{schedule}\nextra {route.name}: {date}")
+      result = run_command("town 2000 --holidays")
+      if town.is_open(date) and not taken.has(date) {
+        expect result.exit_code == 0
+      } else {
+        expect result.exit_code == 1
+        expect result.stderr.starts_with("pickups: line {schedule.lines().size + 1}: ")
       }
     }
   })

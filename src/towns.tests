@@ -17,6 +17,7 @@ table Occasion | title: Str {
 
 data Break { days_from_new_year: Offset, length: Length, occasion: Occasion }
 data Rhythm { first_due: Offset, is_alternating: Bool }
+data Extra { route: u8, days_from_new_year: Offset }
 type Rhythms = List<Rhythm> where 1 <= it.size <= 3
 
 pub data Town {
@@ -25,6 +26,7 @@ pub data Town {
   week_start: WeekdayNumber,
   rhythms: Rhythms,
   breaks: List<Break>,
+  extras: List<Extra>,
 }
 
 pub data Route { name: Text, anchor: Date, period: Int }
@@ -74,6 +76,24 @@ pub fn Town.is_open(self, date: Date) -> Bool {
   @works(date.weekday()) and @holiday_on(date) is none
 }
 
+// Whether crews are out that day, and the holidays send none of the round's pickups to it.
+pub fn Town.has_room(self, route: Route, date: Date) -> Bool {
+  earlier = route.dues().filter(due => due <= date)
+  @is_open(date) and not earlier.last_items(3).any(due => @trip_day(Answers(), route, due) == date)
+}
+
+// Returns the round's extra pickups, unsorted. A drawn date that would be a mistake is left out.
+pub fn Town.extra_days(self, route: Route) -> List<Date> {
+  var dates = List<Date>()
+  for extra in @extras {
+    date = plus(new_year(@year), extra.days_from_new_year)
+    is_its_own = route_names[Int(extra.route) % @rhythms.size] == route.name
+    if is_its_own and @has_room(route, date) { dates.push_unique(date) }
+  }
+
+  dates
+}
+
 pub fn Town.schedule(self) -> Text {
   var text = "week starts: {weekdays[@week_start - 1]}\ncrews work:"
   for at, name in weekdays {
@@ -84,6 +104,7 @@ pub fn Town.schedule(self) -> Text {
     weekday = weekday_name(route.anchor)
     rule = if route.period == 14 { "other {weekday} including {route.anchor}" } else { "{weekday}" }
     text += "\nround {route.name}: every {rule}"
+    for date in @extra_days(route) { text += "\nextra {route.name}: {date}" }
   }
 
   for date in new_year(@year - 1).through(new_year(@year + 1)) {
