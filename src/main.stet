@@ -51,6 +51,8 @@ fn load_year(number: YearNumber, schedule: Schedule) -> Year {
 
 // Makes every round's sheet, or else asks all of the questions at once.
 fn make_sheets(schedule: Schedule, year: Year) -> List<Sheet> {
+  proved require every round in schedule.rounds { round.extras_fit(schedule.crews) }
+
   // No round is left out, or given another's marks.
   claim if succeeds {
     result.size == schedule.rounds.size and every at, round in schedule.rounds {

@@ -13,6 +13,10 @@ pub data Room { first: Day, nearest: Day, last: Day }
 
 // Returns the days in the room that the round's extra pickups take, in order.
 pub fn Room.taken_days(self, round: Round) -> List<Day> {
+  claim every day: Day {
+    result.has(day) == (@first <= day <= @last and round.extras.has(day))
+  }
+
   var taken = List<Day>()
   for day in @first..@last + 1 {
     if round.extras.has(day) { taken.push(day) }
@@ -30,9 +34,10 @@ pub type Opening =
 pub data Offer { due: Day, opening: Opening }
 
 // Whether the clerk was told that this pickup may be moved to `day`, whatever else they choose.
-spec fn Offer.allows(self, crews: Crews, day: Day) -> Bool {
+spec fn Offer.allows(self, crews: Crews, round: Round, day: Day) -> Bool {
   @opening is :room(room)
-    and (day == room.nearest or room.first <= day <= room.last and crews.can_collect_on(day))
+    and (day == room.nearest
+      or room.first <= day <= room.last and crews.can_collect_on(day) and not round.extras.has(day))
 }
 
 // Whether `answered` is `round` with one of the answers on offer for each pickup, and no other
@@ -40,9 +45,10 @@ spec fn Offer.allows(self, crews: Crews, day: Day) -> Bool {
 spec fn takes_up(crews: Crews, round: Round, offers: [Offer], answered: Round) -> Bool {
   answered.rhythm == round.rhythm
     and answered.anchor == round.anchor
+    and answered.extras == round.extras
     and (every offer in offers {
       match answered.choices.get(offer.due) {
-        some(:move(day)) => offer.allows(crews, day)
+        some(:move(day)) => offer.allows(crews, round, day)
         some(:combine) => true
         none => false
       }
@@ -59,6 +65,7 @@ pub proof fn any_mix_is_accepted(crews: Crews, round: Round, span: Span, answere
       and offers_for(crews, round, dues) returns offers
       and takes_up(crews, round, offers, answered) {
     trips_around(crews, answered, span) succeeds
+      and if round.extras_fit(crews) { answered.extras_fit(crews) }
   }
 
   if trips_around(crews, round, span) fails Problem.undecided(dues)
@@ -91,7 +98,9 @@ spec fn is_out_of_turn(crews: Crews, round: Round, due: Day, day: Day) -> Bool {
 // Whether every working day that a schedule can name would be refused for this pickup.
 spec fn has_no_day(crews: Crews, round: Round, due: Day) -> Bool {
   every day in first_of(1, 1)..first_of(9999, 1) {
-    if crews.can_collect_on(day) { is_out_of_turn(crews, round, due, day) }
+    if crews.can_collect_on(day) {
+      round.extras.has(day) or is_out_of_turn(crews, round, due, day)
+    }
   }
 }
 
@@ -157,7 +166,7 @@ fn opening_among(free: [Day], promised: Day, due: Day, shares_gap: Bool) -> Open
 
 // Returns the open days between these two that have no extra pickup, if a schedule can name them.
 fn free_days(crews: Crews, round: Round, before: Day, after: Day) -> List<Day> {
-  claim are_free_days(crews, before, after, result)
+  claim are_free_days(crews, round, before, after, result)
 
   var free = List<Day>()
   for day in before + 1..after {

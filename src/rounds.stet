@@ -73,6 +73,13 @@ pub spec fn Round.is_undecided(self, crews: Crews, due: Day) -> Bool {
   @is_due(due) and @has_fate(crews, due, :undecided)
 }
 
+// Whether each extra pickup is on an open day, on which the round has no other trip.
+pub spec fn Round.extras_fit(self, crews: Crews) -> Bool {
+  every day in @extras {
+    crews.can_collect_on(day) and every due: Day { not @goes_out(crews, due, day) }
+  }
+}
+
 pub proof fn goes_out_once(crews: Crews, round: Round, due: Day, day: Day, other: Day) {
   about round.goes_out(crews, due, day), round.goes_out(crews, due, other)
   claim if round.goes_out(crews, due, day) and round.goes_out(crews, due, other) { day == other }

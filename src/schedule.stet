@@ -29,12 +29,16 @@ pub fn Schedule.parse(text: Str) -> Schedule {
     every round in result.rounds { fits_crews(result.crews, round) }
   }
 
+  claim if succeeds {
+    every round in result.rounds { round.extras_fit(result.crews) }
+  }
+
   var town: Text? = none, rounds = List<Round>(), choices = List<ChoiceLine>()
   var crews = Crews { workdays: Set(), holidays: Map(), week_start: :monday }
   var rules = List<Rule>(), exceptions = List<ExceptionLine>(), extras = List<ExtraLine>()
   var line_numbers = Map<Subject, Int>()
   for at, raw in text.trim_prefix("\u{feff}").lines() {
-    invariant every round in rounds { round.choices.is_empty() }
+    invariant every round in rounds { round.choices.is_empty() and round.extras.is_empty() }
 
     line_number = at + 1
     line = lines.parse(raw) catch e { fail Mistake { line_number, message: e.message } }
@@ -78,12 +82,16 @@ pub fn Schedule.parse(text: Str) -> Schedule {
   }
 
   for line in extras {
+    invariant every round in rounds { round.choices.is_empty() and round.extras_fit(crews) }
+
     at = find_round(positions, line.round, line.line_number)
     line.check(crews, rounds[at])
     rounds[at].extras.add(line.day)
   }
 
   for line in choices {
+    invariant every round in rounds { round.extras_fit(crews) }
+
     at = find_round(positions, line.round, line.line_number)
     line.check(crews, rounds[at])
     if line.choice is :move(day) and rounds[at].extras.has(day) {
@@ -297,6 +305,11 @@ fn ChoiceLine.mistake(self, message: Str) -> Mistake {
 
 // Nothing moves an extra pickup, and it moves no other, so it needs an open day to itself.
 fn ExtraLine.check(self, crews: Crews, round: Round) {
+  claim succeeds
+    == (crews.can_collect_on(@day) and every due: Day {
+      not (round.is_due(due) and round.has_fate(crews, due, :by_rule(@day)))
+    })
+
   if not crews.is_workday(@day) { fail @mistake(no_work_on(@day)) }
   if crews.holidays.get(@day) is some(name) { fail @mistake("crews are off that day, for {name}") }
 

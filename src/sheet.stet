@@ -22,6 +22,7 @@ pub data Sheet {
 spec fn is_right_mark(crews: Crews, round: Round, day: Day, mark: Mark) -> Bool {
   (mark is :pickup) == round.goes_out(crews, day, day)
     and (mark is :moved_pickup) == (any due: Day { due != day and round.goes_out(crews, due, day) })
+    and (mark is :extra_pickup) == round.extras.has(day)
     and (mark is :holiday) == crews.holidays.has(day)
 }
 
@@ -34,6 +35,8 @@ pub spec fn Sheet.is_marked_for(self, crews: Crews, round: Round, span: Span) ->
 }
 
 pub fn Sheet.of(crews: Crews, round: Round, span: Span) -> Sheet {
+  proved require round.extras_fit(crews)
+
   claim if succeeds {
     result.name == round.name and result.is_marked_for(crews, round, span)
   }
@@ -41,8 +44,15 @@ pub fn Sheet.of(crews: Crews, round: Round, span: Span) -> Sheet {
   // Nobody is told to put their bins out on a day off.
   claim if succeeds {
     every day in span.first..=span.last {
-      if result.mark(day) is :pickup | :moved_pickup { crews.can_collect_on(day) }
+      if result.mark(day) is :pickup | :moved_pickup | :extra_pickup { crews.can_collect_on(day) }
     }
+  }
+
+  // The list has just the span's extra pickups, each once and in order.
+  claim if succeeds {
+    (every day: Day {
+      result.extras.has(day) == (span.has(day) and round.extras.has(day))
+    }) and every at in 1..result.extras.size { result.extras[at - 1] < result.extras[at] }
   }
 
   trips = trips_around(crews, round, span)
@@ -65,6 +75,18 @@ pub fn Sheet.of(crews: Crews, round: Round, span: Span) -> Sheet {
   }
 }
 
+// Extra pickups only fill days that would be blank, so they never move or remove another pickup.
+pub proof fn extras_only_add(crews: Crews, round: Round, span: Span) {
+  require round.extras_fit(crews)
+
+  claim if Sheet.of(crews, round, span) returns sheet
+      and Sheet.of(crews, Round { ..round, extras: Set() }, span) returns usual {
+    every day in span.first..=span.last {
+      usual.mark(day) == if round.extras.has(day) { Mark.plain } else { sheet.mark(day) }
+    }
+  }
+}
+
 pub fn Sheet.mark(self, day: Day) -> Mark { @marks[day - @span.first] }
 
 fn marks_for(crews: Crews, trips: [Trip], extras: Set<Day>, span: Span) -> List<Mark> {
@@ -80,6 +102,12 @@ fn marks_for(crews: Crews, trips: [Trip], extras: Set<Day>, span: Span) -> List<
   claim every at, mark in result {
     every trip in trips {
       if trip.day == span.first + at { (mark is :pickup) == (trip.due == trip.day) }
+    }
+  }
+
+  claim every at, mark in result {
+    if mark is not :pickup | :moved_pickup {
+      (mark is :extra_pickup) == extras.has(span.first + at)
     }
   }
 

@@ -36,11 +36,15 @@ spec fn are_rising(days: [Day]) -> Bool {
   }
 }
 
-spec fn are_free_days(crews: Crews, before: Day, after: Day, free: [Day]) -> Bool {
+spec fn are_free_days(crews: Crews, round: Round, before: Day, after: Day, free: [Day]) -> Bool {
   are_rising(free)
-    and (every day in free { before < day < after and crews.can_collect_on(day) })
+    and (every day in free {
+      before < day < after and crews.can_collect_on(day) and not round.extras.has(day)
+    })
     and every day in before + 1..after {
-      if crews.can_collect_on(day) and first_of(1, 1) <= day < first_of(9999, 1) { free.has(day) }
+      if crews.can_collect_on(day) and first_of(1, 1) <= day < first_of(9999, 1) {
+        round.extras.has(day) or free.has(day)
+      }
     }
 }
 
@@ -49,13 +53,14 @@ spec fn Gap.is_right(self, crews: Crews, round: Round) -> Bool {
   round.goes_out(crews, @due_before, @before)
     and round.goes_out(crews, @due_after, @after)
     and (every due in @due_before + 1..@due_after { has_no_trip(crews, round, due) })
-    and are_free_days(crews, @before, @after, @free)
+    and are_free_days(crews, round, @before, @after, @free)
 }
 
 spec fn is_sound(crews: Crews, round: Round, offer: Offer) -> Bool {
   if offer.opening is :room(room) {
     room.first <= room.nearest <= room.last
       and crews.can_collect_on(room.nearest)
+      and not round.extras.has(room.nearest)
       and every stretch: Span {
         if surrounds(stretch, crews, round, offer.due) {
           fits(room, stretch, crews, round, offer.due)
@@ -126,7 +131,7 @@ proof fn answers_settle(
     every day: Day {
       if answered.goes_out(crews, due, day) {
         round.goes_out(crews, due, day)
-          or any offer in offers { offer.due == due and offer.allows(crews, day) }
+          or any offer in offers { offer.due == due and offer.allows(crews, round, day) }
       }
     }
   }
