@@ -59,3 +59,18 @@ END
 "$PROGRAM" daily 2028 --holidays > out
 test "$(wc -l < out)" -eq 366
 test "$(grep observed out)" = "holiday 2028-02-29: Closed (observed)"
+
+# A round has an extra pickup on every day that it can, for a thousand years.
+python3 - > extras <<'END'
+import datetime
+print("crews work: Mon Tue Wed Thu Fri Sat Sun\nround Trash: every Monday")
+for days in range(365_242):
+    date = datetime.date(2000, 1, 1) + datetime.timedelta(days)
+    if date.weekday() != 0:
+        print(f"extra Trash: {date}")
+END
+
+"$PROGRAM" extras 2027 > out 2> err
+grep -q '^Every Monday, 365 collection days in all$' out
+test "$(grep -o '{[ 0-9][0-9]}' out | wc -l)" -eq $((365 - 52))
+test "$(sed '1,/^Extra pickups$/d' out | wc -l)" -eq $((365 - 52))
