@@ -87,6 +87,21 @@ YEAR's holidays once, in date order, with no questions or warnings. A schedule a
     holiday 2027-07-04: Independence Day
     holiday 2027-07-05: Independence Day (observed)
 
+## Extra pickups
+To send a round out once more, add a line with its name and the date:
+
+    extra North recycling: 2027-12-27
+
+A round may have any number of these, for any years. The date needn't be its usual weekday, and
+holidays don't delay it. On that round's calendar for that year, it's marked `{27}`, counted among
+the collection days, and listed under "Extra pickups", after the moved ones.
+
+An extra pickup never moves or removes another, so it needs a day of its own. Whatever YEAR is, its
+line is a mistake if:
+- the round isn't in the schedule, the date doesn't exist, or the line repeats another;
+- the date is a holiday, or a day of the week when crews don't work;
+- the round already goes out that day, for a usual, delayed or moved pickup.
+
 ## When a delay runs into the next pickup
 No calendars are printed. For each such pickup you're shown the lines that would settle it. Add one
 of them to the schedule, and run the command again. After a week's shutdown, they might be:
@@ -97,7 +112,8 @@ of them to the schedule, and run the command again. After a week's shutdown, the
 `combine` collects it along with the next pickup. `move` gives it a trip of its own, on any working
 day between the round's trips before and after it. The calendar explains either. You're also told
 which other days will do. If there are several questions, you can answer them all at once, with any
-mix of the lines and days that you're shown.
+mix of the lines and days that you're shown. An extra pickup doesn't count as the next one, or as
+one of those trips, but its day can't be used for a move.
 
 The exit code is 1 for a mistake in the schedule, 2 for a wrong command or a file that can't be
 read, 3 if you have a choice to make or change, and 4 if the grids or the output failed. It's also
@@ -107,7 +123,7 @@ read, 3 if you have a choice to make or change, and 4 if the grids or the output
 These hold for any rounds, holidays and choices. They're about calls that finish: it isn't proved
 that the program never crashes or runs forever.
 
-**The trips** that a calendar is made from (src/plan.stet, src/crews.stet):
+**The trips** that a calendar is made from, apart from extra pickups (src/plan.stet, src/crews.stet):
 - Every pickup that's due in the year is on exactly one trip, even if it's delayed into January.
   So is every pickup that's carried into the year from outside it. A round never has two trips on
   one day.
@@ -128,12 +144,20 @@ that day's own trip is made on it, a moved one exactly when another day's trip i
 exactly when it's listed as one. A combined pickup has no trip, and so no mark, of its own. The
 proof stops at the sheet: drawing its marks is only tested.
 
+**Extra pickups** (src/schedule.stet, src/sheet.stet). In a schedule that's accepted, none is on a
+holiday, on a day when crews don't work, or on the day of another of its round's trips. A sheet
+marks a day as extra exactly when its round has an extra pickup then, and lists each such day once,
+in order. Those days would be blank on the sheet without them, and all of its other marks would be
+the same. That each `extra` line reaches its round, that a good one is accepted and that the
+explanations don't change are only tested.
+
 **The answers on offer** (src/offers.stet). If each of a round's questions is answered by combining,
-by the offered move or by any working day in its range, the round's trips for that year are made,
-with nothing more asked or refused. A pickup is said to have no working day left only if each one
-would be on or past another of the round's trips. The proofs are about the days, and not the lines
-that show them. It's only tested that the offered day is the nearest, that a `move` line is shown
-unless the offers above take every day, and that the day which is then named can be used.
+by the offered move or by any working day in its range that isn't named as an exception, the round's
+trips for that year are made, with nothing more asked or refused, and none is on an extra pickup's
+day. A pickup is said to have no working day left only if each one has an extra pickup, or would be
+on or past another of the round's trips. The proofs are about the days, and not the lines that show
+them. It's only tested that the offered day is the nearest, that a `move` line is shown unless the
+offers above take every day, and that the day which is then named can be used.
 
 **The grids** (src/year.stet). Python's are checked on every run, and it's proved that the check
 passes exactly the right ones. So in any year that's printed from, each month holds each of its
@@ -168,7 +192,8 @@ explanations, wording and gathering the questions, wording the warnings, and the
 Generated tests run made-up towns of up to three rounds through the whole program, against a
 separate model:
 - src/model.tests reads two years' printed calendars back, and checks every date, weekday, mark and
-  count, and each explanation's dates and holidays.
+  count, each explanation's dates and holidays, and the list of extra pickups. It also tries an
+  `extra` line for each day around New Year, and checks which are accepted.
 - src/clerk.tests checks each question's holidays, offered day and range. It answers them in mixes,
   some now and some later, and tries by itself each day that a question names.
 - src/warnings.tests checks all that's printed on standard error, for holidays in and around a year.
