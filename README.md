@@ -120,8 +120,10 @@ read, 3 if you have a choice to make or change, and 4 if the grids or the output
 2 if the program was copied without its folder, and 141 if its output's reader went away.
 
 ## What's proved
-These hold for any rounds, holidays and choices. They're about calls that finish: it isn't proved
-that the program never crashes or runs forever.
+These hold for any rounds, holidays and choices. They share three gaps:
+- It's only tested that a good schedule is accepted, and that each line takes effect as written.
+- The proofs are about days. Printing them, in calendars, questions and lists, is only tested.
+- It isn't proved that the program never crashes or runs forever.
 
 **The trips** that a calendar is made from, apart from extra pickups (src/plan.stet, src/crews.stet):
 - Every pickup that's due in the year is on exactly one trip, even if it's delayed into January.
@@ -132,54 +134,56 @@ that the program never crashes or runs forever.
   are out, counting from that week's start. So a week's rounds keep their order, and none is late
   without a holiday in its week.
 - Every pickup is due on the round's own 7 or 14 day rhythm, whatever happened to earlier ones.
-- A pickup whose delay would reach the next one's usual day goes where the clerk chose. The clerk
-  is asked about no other pickup, and a move is only refused for a day off or for being out of order.
-- Only pickups near a year can hold it up. Those run from the last one with no clash that's due a
-  full 7 or 14 days before the year, to the first with no clash after it, and further only to take
-  in a move into the year. When the clerk is asked, it's about all of the round's clashes among them.
-  A mistake in the schedule, such as a choice that settles no clash, holds up every year.
+- A pickup clashes if its delay would reach the next one's usual day. It then goes where the clerk
+  chose, and the clerk is asked about no other pickup.
+- In a schedule with no mistakes, a move is only refused for a day off or for being out of order.
+  A move to an extra pickup's day is a mistake, and any mistake holds up every year.
+- Only clashes in or near a year hold it up, and a round's are all asked about at once. "Near" goes
+  back to the last pickup with no clash that's due at least a week before the year, or two weeks for
+  an alternate-week round. It goes on to the first with no clash after the year. It reaches further
+  only to take in a move into the year.
 
-**The marks** (src/sheet.stet). Every round gets a sheet. On it, a day is a usual pickup exactly when
-that day's own trip is made on it, a moved one exactly when another day's trip is, and a holiday
-exactly when it's listed as one. A combined pickup has no trip, and so no mark, of its own. The
-proof stops at the sheet: drawing its marks is only tested.
+**The marks** (src/sheet.stet). Every round gets a calendar. On it, a day is a usual pickup exactly
+when that day's own trip is made on it, a moved one exactly when another day's trip is, and a holiday
+exactly when it's listed as one. A combined pickup has no trip, and so no mark, of its own.
 
-**Extra pickups** (src/schedule.stet, src/sheet.stet). In a schedule that's accepted, none is on a
-holiday, on a day when crews don't work, or on the day of another of its round's trips. A sheet
-marks a day as extra exactly when its round has an extra pickup then, and lists each such day once,
-in order. Those days would be blank on the sheet without them, and all of its other marks would be
-the same. That each `extra` line reaches its round, that a good one is accepted and that the
-explanations don't change are only tested.
+**Extra pickups** (src/schedule.stet, src/sheet.stet), in a schedule that's accepted:
+- None is on a holiday, on a day when crews don't work, or on a day when its round already goes out.
+- A calendar marks just its round's extra pickups for the year, and lists each once, in order.
+- They only fill days that would be blank, and change no other mark. That they change no explanation
+  is only tested.
 
-**The answers on offer** (src/offers.stet). If each of a round's questions is answered by combining,
-by the offered move or by any working day in its range that isn't named as an exception, the round's
-trips for that year are made, with nothing more asked or refused, and none is on an extra pickup's
-day. A pickup is said to have no working day left only if each one has an extra pickup, or would be
-on or past another of the round's trips. The proofs are about the days, and not the lines that show
-them. It's only tested that the offered day is the nearest, that a `move` line is shown unless the
-offers above take every day, and that the day which is then named can be used.
+**The answers on offer** (src/offers.stet):
+- Any mix of the answers that you're shown settles a round's year, once each question has one.
+  Nothing more is asked or refused, and no trip is on an extra pickup's day.
+- A pickup is said to have no working day left only if each one has an extra pickup, or would be on
+  or past another of the round's trips.
 
-**The grids** (src/year.stet). Python's are checked on every run, and it's proved that the check
-passes exactly the right ones. So in any year that's printed from, each month holds each of its
-dates once, in order and under its real weekday, and takes up where the last left off. The calendar
-that they're held to is the one in Stet's standard library. That Python's grids pass is only tested.
+It's only tested that the offered day is the nearest, that a `move` line is shown unless earlier
+offers take every day, and that the day which is named in its place can be used.
+
+**The grids** (src/year.stet). Python's are checked before any calendar is made, and it's proved that
+the check passes exactly the right ones. So each month holds each of its dates once, in order and
+under its real weekday, and takes up where the last left off. The calendar that they're held to is
+the one in Stet's standard library. That Python's grids pass is only tested.
 
 **The schedule** (src/schedule.stet). In one that's accepted, each round is due on a day that crews
-work, and each choice settles a clash. That it says what the clerk wrote is only tested.
+work, and each choice settles a clash.
 
 **The rules' days** (src/holidays.stet), before any exceptions are taken out:
-- A rule such as `last Monday in May` finds just that day. Easter is a Sunday from March 22 to
-  April 25. That it's the right Sunday is only tested, for every year, against a second method.
-  Finding a month and day, and counting days before or after, are only tested.
-- Each rule's own day is a holiday in every year, if it falls in the years 1 to 9998. No dated
-  holiday is lost or renamed.
+- The search for a day such as the last Monday in May finds just that day. Easter is a Sunday from
+  March 22 to April 25. That it's the right Sunday is only tested, for every year, against a second
+  method.
+- No rule misses a year: the day that's worked out for it is a holiday, if it's in the years 1 to
+  9998. That it's the day the rule names, with any days before or after, is only tested.
+- No rule removes or renames a dated holiday.
 - Any other day that's added is in those years, and is one that a rule's ending allows for a date
   on a weekend. For one date, the right observed day is found, given the holidays so far. That each
   is then added, the order in which they're placed and the rules' days' names are only tested.
 
 **Exceptions and the list** (src/schedule.stet). Applying an exception takes out its day, and changes
 no other. The list for `--holidays` has each of the year's holidays once, in date order and under
-its name, and that run makes no calendar, question or warning. Writing its lines is only tested.
+its name, and that run makes no calendar, question or warning.
 
 **The warnings** (src/schedule.stet, src/main.stet). YEAR gets one exactly when it has no listed
 holidays, or they're all in January, or all in December. It's then sent to standard error before any
