@@ -45,3 +45,46 @@ says otherwise.
 6. **Names that look the same can be different rounds.** `North trash` with one space, with two and
    with a no-break space are three rounds, each with a calendar. Turkish capitals aren't matched:
    `extra KADIKÖY: 2027-03-03` is refused for the round `Kadıköy`.
+
+## 2027-01-06, at ac05e91
+No bug was found. This review looked where the one above didn't, whose six points still stand.
+
+### What was tried
+It went through a release made from a fresh clone, as README.md says to, apart from the first item.
+- Broken grids, from a scratch copy with a changed grids.py: 300 single wrong cells, missing,
+  repeated and swapped months, another year or week start, no February 29, a hang and a crash. None
+  gave a calendar.
+- 600 made-up towns with shutdowns around New Year, against a new model. Their 2,111 questions were
+  answered one at a time, going back and forth between the two years. The holidays that each named
+  were right, and so was every word of 4,585 explanations. Shuffling the lines changed only the order
+  of the calendars.
+- README.md's sample rules against their own `--holidays` lines for all 9,998 years. The ten years
+  that were compared, from 1 to 9998, printed the same.
+- 4,000 schedules with a word or two garbled, and examples/maple-falls.txt cut short at every byte.
+  None crashed, and each cut that lost a holiday was refused or got a warning.
+- Names that look like keywords or comments, UTF-16, lone CRs, and a byte-order mark in mid-file.
+- The program through a link, on the PATH, in a folder with an odd name, and with its Python cut
+  short. A stray calendar.py, odd Python and locale settings, closed streams, and 40 runs at once.
+- A schedule that stalls for 40 seconds, a reader that waits for 65, and 17 odd command lines.
+
+### For the owner to decide
+Each of these could fairly be wanted, but could hurt a user.
+
+7. **A calendar can be longer than a printed page.** For 2027, examples/maple-falls.txt gives
+   calendars of 61 to 69 lines, and a letter page at six lines an inch holds 66 at most. What falls
+   onto South trash's second page is the explanation for December 24 and 31, with no round's name.
+8. **All that follows a name is printed as part of it.** README.md only allows a comment on a line of
+   its own, but one that comes after a name isn't refused.
+   - `holiday 2027-05-31: Memorial Day # check with Bob` tells residents "Delayed by Memorial Day #
+     check with Bob."
+   - If a line break is lost, as in `holiday 2027-05-31: Memorial Dayholiday 2027-09-06: Labor Day`,
+     Labor Day isn't a holiday, and a Monday round is printed on it.
+9. **A holiday with a mistyped year is dropped with no warning.** Put `holiday 2072-09-06: Labor Day`
+   among 2027's dates, and a Monday round is printed on September 6, 2027. README.md names this gap.
+   A `combine` line with a wrong year is refused, since it settles nothing.
+10. **A town whose week begins on Sunday has to say so.** With `crews work: Sun Mon Tue Wed Thu Fri`
+    and no `week starts`, a holiday on Thursday April 22, 2027 moves the next Sunday's round to Monday.
+    A holiday on Sunday October 3 leaves Monday's round where it is. README.md gives the default.
+11. **If Python fails outright, the exit code isn't 4,** which README.md gives for failed grids. It's
+    2 if the release's Python is cut short. With a changed grids.py, an exception or a crash gave a
+    panic and 101, which README.md doesn't list. No schedule was found that causes either.
