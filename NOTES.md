@@ -1,10 +1,7 @@
 # Notes
 
 ## Open questions about the spec
-- May an extra pickup be on a holiday, or on a day when crews don't work? Holidays don't delay one,
-  but rule 2 forbids printing it there. So for now its line is a mistake.
-- What if the round already goes out on an extra pickup's date? One mark for both would lose a
-  pickup, against rules 1 and 9. So for now that's a mistake too.
+None.
 
 ## Rules that must always hold
 1. No pickup vanishes or appears twice, even if holidays fall back to back or a delay crosses into
