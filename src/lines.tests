@@ -20,26 +20,29 @@ test "a move line can be in capitals" {
     == :choice("A", on("2027-08-02"), :move(on("2027-07-31")))
 }
 
-// Each bit of `capitals` gives the case of one character. A name goes in place of the *.
+// Every form that a line can have. A name goes in place of the *.
+const forms: List<Text> = [
+  "town: *",
+  "crews work: mon, tuesday wed",
+  "week starts: sunday",
+  "round *: every friday",
+  "round *: every other mon including 2027-01-04",
+  "holiday 2027-01-01: *",
+  "holiday every december 24: *",
+  "holiday 1 day after every fourth thursday in nov: *",
+  "holiday 2 days before every easter: *",
+  "holiday every jul 4 observed nearest weekday: *",
+  "holiday every jul 4 observed monday if sunday: *",
+  "holiday every jul 4 observed next free weekday: *",
+  "no holiday: 2027-12-24",
+  "combine *: 2027-08-02",
+  "move *: 2027-08-02 to 2027-07-31",
+  "extra *: 2027-12-27",
+]
+
+// Each bit of `capitals` gives the case of one character.
 test "every keyword can be in any case" (capitals: u64) {
-  for form in [
-    "town: *",
-    "crews work: mon, tuesday wed",
-    "week starts: sunday",
-    "round *: every friday",
-    "round *: every other mon including 2027-01-04",
-    "holiday 2027-01-01: *",
-    "holiday every december 24: *",
-    "holiday 1 day after every fourth thursday in nov: *",
-    "holiday 2 days before every easter: *",
-    "holiday every jul 4 observed nearest weekday: *",
-    "holiday every jul 4 observed monday if sunday: *",
-    "holiday every jul 4 observed next free weekday: *",
-    "no holiday: 2027-12-24",
-    "combine *: 2027-08-02",
-    "move *: 2027-08-02 to 2027-07-31",
-    "extra *: 2027-12-27",
-  ] {
+  for form in forms {
     var typed = ""
     for at in 0..form.size {
       letter = form[at..at + 1]
@@ -47,6 +50,16 @@ test "every keyword can be in any case" (capitals: u64) {
     }
 
     expect parse(typed.replace("*", "Elm TO Oak")) == parse(form.replace("*", "Elm TO Oak"))
+  }
+}
+
+test "two lines are never read as one" {
+  first = each(forms).replace("*", "Elm")
+  expect parse(first) is not :blank
+  for second in forms {
+    for between in ["", " ", "\t", "\u{a0}", ", "] {
+      expect parse("{first}{between}{second.replace("*", "Oak")}") fails BadLine { .. }
+    }
   }
 }
 
