@@ -17,6 +17,7 @@ None.
 8. A schedule with rules gives exactly the calendars, questions and warnings that it would with
    every year's `--holidays` lines in place of its own `holiday` and `no holiday` lines.
 9. An extra pickup never moves or removes any other pickup.
+10. Two schedule lines, neither blank nor a comment, are never accepted as one.
 
 ## Other rules
 - A delay that spills past the end of the week shares a day with the next week's rounds. With
@@ -59,7 +60,7 @@ None.
 - `--holidays` needs a whole schedule with no mistakes. It doesn't ask Python for any grids.
 - Lines end in LF or CR LF. Any other line break inside a line is a mistake, even in a comment.
 - A round has one weekday, which has to be one that crews work. Twice a week is two rounds.
-- Round names are compared without regard to case, and can't contain a colon.
+- Round names are compared without regard to case.
 - Dates are in the years 1 to 9998: Python has no year 0, and a delay needs the year after.
 - Warnings come in the order of their years, and count a holiday even if crews don't work that day.
   A run that stops before it tries to print the calendars has none.

@@ -40,12 +40,12 @@ pub fn parse(raw: Str) -> Line {
   (_, subject) = head.cut(' ')
   label = head.lower_ascii()
   match label.words().list() {
-    ["town"] => :town(parse_name(value, "town"))
+    ["town"] => :town(parse_final_name(value, "town"))
     ["crews", "work"] => :crews_work(parse_workdays(value))
     ["week", "starts"] => :week_starts(parse_weekday(value))
     ["holiday", "every", ..] | ["holiday", _, "day" | "days", ..] =>
-      :holiday_rule(parse_rule(subject else "", parse_name(value, "holiday")))
-    ["holiday", date] => :holiday(parse_day(date), parse_name(value, "holiday"))
+      :holiday_rule(parse_rule(subject else "", parse_final_name(value, "holiday")))
+    ["holiday", date] => :holiday(parse_day(date), parse_final_name(value, "holiday"))
     ["holiday", ..] => fail expected("holiday 2027-01-01: New Year's Day")
     ["no", "holiday"] => :no_holiday(parse_day(value))
     ["no", "holiday", ..] => fail expected("no holiday: 2027-12-24")
@@ -76,6 +76,15 @@ fn parse_name(text: Str, owner: Str) -> Text {
   name = unicode.trim(text)
   if name.is_empty() { fail BadLine { message: "the {owner} needs a name" } }
   name
+}
+
+// A name that runs to the end of its line mustn't take in the next line, which would have a colon.
+fn parse_final_name(text: Str, owner: Str) -> Text {
+  if text.has(':') {
+    fail BadLine { message: "the {owner}'s name can't contain a colon. Is a line break missing?" }
+  }
+
+  parse_name(text, owner)
 }
 
 fn parse_day(word: Str) -> Day {

@@ -6,7 +6,7 @@ test "each kind of line" {
   expect parse("crews work: mon, Tuesday SAT")
     == :crews_work(Set.of([Weekday.monday, :tuesday, :saturday]))
   expect parse("week starts: Sunday") == :week_starts(:sunday)
-  expect parse("holiday 2027-11-02: Vote: town") == :holiday(on("2027-11-02"), "Vote: town")
+  expect parse("holiday 2027-11-02: Vote; town") == :holiday(on("2027-11-02"), "Vote; town")
   expect parse("round Recycling: every other Mon including 2027-01-04")
     == :round(alternating("2027-01-04"))
   expect parse("combine Route #3: 2027-12-27") == :choice("Route #3", on("2027-12-27"), :combine)
@@ -106,8 +106,8 @@ test "a mistake is explained" {
 }
 
 test "each kind of rule" {
-  expect parse("holiday every  Feb\t28: Vote: town")
-    == :holiday_rule(Rule { anchor: :date(MonthDay { month: 2, day: 28 }), name: "Vote: town" })
+  expect parse("holiday every  Feb\t28: Vote; town")
+    == :holiday_rule(Rule { anchor: :date(MonthDay { month: 2, day: 28 }), name: "Vote; town" })
   expect parse("holiday 60 days after every last Mon in May: A")
     == :holiday_rule(Rule { anchor: :weekday_in(:last, :monday, 5), shift: 60, name: "A" })
   expect parse("holiday 1 day before every Easter: A")

@@ -168,14 +168,14 @@ test "--holidays lists just the year's, in date order, and warns of nothing" wit
   schedule = """
     crews work: Mon
     round A: every Monday
-    holiday 0001-12-31: Vote: town
+    holiday 0001-12-31: Vote; town
     holiday 0002-01-01: Next year
     holiday 0001-01-07: a Sunday
     holiday 9998-12-31: Last
     """
 
   (year, stdout) = each(
-    (1, "holiday 0001-01-07: a Sunday\nholiday 0001-12-31: Vote: town\n"),
+    (1, "holiday 0001-01-07: a Sunday\nholiday 0001-12-31: Vote; town\n"),
     (2, "holiday 0002-01-01: Next year\n"),
     (3, ""),
     (9998, "holiday 9998-12-31: Last\n"),

@@ -12,7 +12,7 @@ table Occasion | title: Str {
   snow         | "Snow"
   fair         | "the Fair"
   strike       | "the strike"
-  founder      | "Señora Ruiz's Day (observed): depot closed"
+  founder      | "Señora Ruiz's Day (observed); depot closed"
 }
 
 data Break { days_from_new_year: Offset, length: Length, occasion: Occasion }
