@@ -32,3 +32,15 @@ test "a line that's joined onto a name is a mistake" with scenarios {
     "line 2: the town's name can't contain a colon. Is a line break missing?",
   )
 }
+
+test "a comment after a name is a mistake" with scenarios {
+  expect_mistake(
+    """
+      {crews}
+      round Trash: every Monday
+      # Check these: all of them.
+      holiday every last Monday in May: Memorial Day # check the date
+      """,
+    "line 4: a comment needs its own line. In the holiday's name, a # needs a digit right after it",
+  )
+}
