@@ -63,6 +63,33 @@ test "two lines are never read as one" {
   }
 }
 
+// No piece starts with a digit from 0 to 9, so none changes what the one before it means.
+table Piece    | text: Str  | starts_comment: Bool {
+  space        | " "        | false
+  word         | "é5"       | false
+  number_zero  | "#0"       | false
+  number_nine  | "#9"       | false
+  hash         | "#"        | true
+  spaced_digit | "# 2"      | true
+  arabic_digit | "#\u{662}" | true
+}
+
+test "no line takes in a comment, and a name can have a number" (pieces: List<Piece>) {
+  ending = pieces.map(piece => piece.text).join("")
+  for form in forms {
+    // A round's name is followed by the rest of its line, so it can have any #.
+    if form.contains("*:") { expect parse(form.replace("*", "Elm{ending}")) succeeds }
+
+    line = form.replace("*", "Elm") + ending
+    if pieces.any(piece => piece.starts_comment) {
+      expect parse(line) fails BadLine { .. }
+    } else if form.ends_with("*") {
+      expect parse(line) is :town(name) | :holiday(_, name) | :holiday_rule(Rule { name, .. })
+        and name == "Elm{ending.trim_end()}"
+    }
+  }
+}
+
 test "a weekly round falls on its weekday" {
   weekday = each(Weekday.all)
   expect parse("round Trash: every {weekday.title}") is :round(round)
