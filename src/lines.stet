@@ -78,8 +78,17 @@ fn parse_name(text: Str, owner: Str) -> Text {
   name
 }
 
-// A name that runs to the end of its line mustn't take in the next line, which would have a colon.
+// A name that runs to the end of its line mustn't take in a comment, or the next line, which would
+// have a colon. A comment may have one too, so it's looked for first.
 fn parse_final_name(text: Str, owner: Str) -> Text {
+  for at, byte in text.bytes {
+    if byte == '#' and text.get(at + 1) is not some('0'..='9') {
+      fail BadLine {
+        message: "a comment needs its own line. In the {owner}'s name, a # needs a digit right after it",
+      }
+    }
+  }
+
   if text.has(':') {
     fail BadLine { message: "the {owner}'s name can't contain a colon. Is a line break missing?" }
   }
