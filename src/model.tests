@@ -4,6 +4,7 @@
 import time { Date }
 import server/scenarios { run_command, write_file }
 import ./main
+import ./printout { read_calendars }
 import ./towns { Answers, Route, Town, new_year, plus, spelled, weekday_name }
 
 // What a resident reads on one round's calendar.
@@ -138,10 +139,11 @@ fn expected_page(town: Town, route: Route, collected: [Pickup], year: Int) -> Pa
 
 test "two years' printed calendars agree with a model" (town: Town, moves: u8) with scenarios {
   scenarios.run(main.main, autostart: false, () => {
-    var schedule = town.schedule(), answers = Answers(), printed = Map<Int, Text>()
+    var schedule = town.schedule(), answers = Answers(), printed = Map<Int, List<Text>>()
     for year in [town.year - 1, town.year] {
-      printed[year] = print_year(year, edit schedule, edit answers, moves)
-      expect printed[year].count("\x0c") == town.routes().size - 1
+      output = print_year(year, edit schedule, edit answers, moves)
+      printed[year] = read_calendars(output, has_town: false)
+      expect printed[year].size == town.routes().size
     }
 
     for at, route in town.routes() {
@@ -153,7 +155,7 @@ test "two years' printed calendars agree with a model" (town: Town, moves: u8) w
       expect collected.all(pickup => town.is_open(pickup.day))
       expect not town.extra_days(route).any(date => collected.any(pickup => pickup.day == date))
       for year, calendars in printed {
-        page = read_page(calendars.split_text("\x0c\n").list()[at], year)
+        page = read_page(calendars[at], year)
         expected = expected_page(town, route, collected, year)
         expect (page.title, page.summary) == (expected.title, expected.summary)
         expect page.notes == expected.notes
