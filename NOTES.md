@@ -18,6 +18,7 @@ None.
    every year's `--holidays` lines in place of its own `holiday` and `no holiday` lines.
 9. An extra pickup never moves or removes any other pickup.
 10. Two schedule lines, neither blank nor a comment, are never accepted as one.
+11. Every page names its round and year and has at most 64 lines, and no entry is lost or repeated.
 
 ## Other rules
 - A delay that spills past the end of the week shares a day with the next week's rounds. With
@@ -62,5 +63,8 @@ None.
 - A round has one weekday, which has to be one that crews work. Twice a week is two rounds.
 - Round names are compared without regard to case.
 - Dates are in the years 1 to 9998: Python has no year 0, and a delay needs the year after.
+- A list's heading goes to the next page with its first entry, and no page ends in a blank line.
+- An explanation that's too long for a page of its own still starts a new one. It fills each page
+  that it needs, under the heading again, and the next entry may follow its last line.
 - Warnings come in the order of their years, and count a holiday even if crews don't work that day.
   A run that stops before it tries to print the calendars has none.

@@ -23,6 +23,11 @@ calendar starts a new printed page. Here is a part of one:
 
 `[ ]` is a pickup, `< >` a moved pickup and `( )` a holiday.
 
+A page has at most 64 lines, not counting the form feed's. An explanation or an extra pickup's date
+that doesn't fit starts a new page. That has the town's name, a title such as
+`South trash, 2027 (continued)`, and the list's heading. An explanation is only split if it's too
+long for a page of its own.
+
 ## The schedule
 It's a text file, with its lines in any order. A line that starts with `#` is a comment. Keywords,
 weekdays and months can be in any case.

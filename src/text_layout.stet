@@ -1,7 +1,7 @@
 // Lays out calendars as plain text, with two months side by side.
 import unicode
 import unicode/wrapping
-import ./days { short_date }
+import ./days { Day, short_date }
 import ./grids { Cell }
 import ./sheet { Mark, Note, Sheet }
 import ./year { Month, Year }
@@ -9,16 +9,55 @@ import ./year { Month, Year }
 const month_width = 28
 const gutter = "    "
 const note_width = 74.0
+const page_lines = 64
+
+type Lines = List<Text>
 
 pub fn calendars(town: Text?, year: Year, sheets: [Sheet]) -> Text {
   // A form feed makes a printer start a new page.
-  sheets.map(sheet => calendar(town, year, sheet)).join("\x0c\n")
+  sheets.flat_map(sheet => pages_of(town, year, sheet).map(page_text)).join("\x0c\n")
 }
 
-fn calendar(town: Text?, year: Year, sheet: Sheet) -> Text {
-  var lines = List<Text>()
-  if town is some(name) { lines.push(name) }
-  lines.push("{sheet.name}, {year.number}")
+fn page_text(page: Lines) -> Text { page.map(line => "{line.trim_end()}\n").join("") }
+
+fn pages_of(town: Text?, year: Year, sheet: Sheet) -> List<Lines> {
+  town_line: Lines = if town is some(name) { [name] } else { [] }
+  title = "{sheet.name}, {year.number}"
+  var first_page = town_line + [title] + year_lines(year, sheet)
+  if sheet.notes.is_empty() { first_page.append(["", "No pickups are moved."]) }
+
+  var pages: List<Lines> = [first_page]
+  top = town_line + ["{title} (continued)"]
+  add_list(edit pages, top, "Moved pickups", sheet.notes.map(note_lines))
+  add_list(edit pages, top, "Extra pickups", sheet.extras.map(extra_lines))
+  pages
+}
+
+// Adds a list's entries to the last page, and then to as many new ones as they need. Each of those
+// begins with `top`. The heading is only ever added along with an entry, so it's never left behind.
+fn add_list(edit pages: List<Lines>, top: Lines, heading: Str, entries: [Lines]) {
+  opening: Lines = ["", heading]
+  room = page_lines - top.size - opening.size
+  var lead = opening
+  for entry in entries {
+    // An entry is one piece, unless it's too long for a page of its own.
+    for piece in entry.chunks(room) {
+      if pages[pages.size - 1].size + lead.size + piece.size > page_lines {
+        pages.push(top)
+        lead = opening
+      }
+
+      edit page = pages[pages.size - 1]
+      page.extend(lead)
+      page.extend(piece)
+      lead = []
+    }
+  }
+}
+
+// Returns the summary, the key and the month grids.
+fn year_lines(year: Year, sheet: Sheet) -> Lines {
+  var lines = Lines()
   lines.push(sheet.summary)
   lines.push("")
   extra_key = if sheet.extras.is_empty() { "" } else { `    {  } extra pickup` }
@@ -33,20 +72,11 @@ fn calendar(town: Text?, year: Year, sheet: Sheet) -> Text {
     }
   }
 
-  lines.push("")
-  lines.push(if sheet.notes.is_empty() { "No pickups are moved." } else { "Moved pickups" })
-  for note in sheet.notes { lines.append(note_lines(note)) }
-  if not sheet.extras.is_empty() {
-    lines.push("")
-    lines.push("Extra pickups")
-    for day in sheet.extras { lines.push("  {short_date(day)}") }
-  }
-
-  lines.map(line => "{line.trim_end()}\n").join("")
+  lines
 }
 
-fn month_lines(month: Month, sheet: Sheet) -> List<Text> {
-  var lines: List<Text> = [
+fn month_lines(month: Month, sheet: Sheet) -> Lines {
+  var lines: Lines = [
     unicode.center(month.title(), month_width),
     month.columns().map(weekday => " {weekday.title[..2]} ").join(""),
   ]
@@ -72,7 +102,7 @@ table brackets(mark: Mark) -> (Str, Str) {
   :extra_pickup => (`{`, `}`)
 }
 
-fn note_lines(note: Note) -> List<Text> {
+fn note_lines(note: Note) -> Lines {
   var lines = wrapping.at_spaces(
     "{note.from} -> {note.to}: {note.reason}",
     note_width,
@@ -84,3 +114,5 @@ fn note_lines(note: Note) -> List<Text> {
 
   lines
 }
+
+fn extra_lines(day: Day) -> Lines { ["  {short_date(day)}"] }

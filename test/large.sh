@@ -2,6 +2,10 @@
 # Runs the built program, $PROGRAM, on far more than any town would give it.
 set -eu
 
+expect_pages_fit() {
+  awk '$0 == "\f" { lines = 0; next } ++lines > 64 { exit 1 }' "$1"
+}
+
 # 2,000 rounds, and New Year's Day for every year that's allowed.
 awk 'BEGIN {
   print "crews work: Mon Tue Wed Thu Fri Sat"
@@ -34,6 +38,7 @@ test $code = 3
 grep '^    combine' err >> closed
 "$PROGRAM" closed 2036 > out 2> err
 test "$(grep -c -- '-> Mon Dec 22: Combined' out)" = 520
+expect_pages_fit out
 
 # Rules take every day that crews work, so each pickup in all 9,998 years is a question.
 python3 - > never <<'END'
@@ -73,4 +78,9 @@ END
 "$PROGRAM" extras 2027 > out 2> err
 grep -q '^Every Monday, 365 collection days in all$' out
 test "$(grep -o '{[ 0-9][0-9]}' out | wc -l)" -eq $((365 - 52))
-test "$(sed '1,/^Extra pickups$/d' out | wc -l)" -eq $((365 - 52))
+test "$(grep -c '^  [A-Z][a-z][a-z] [A-Z][a-z][a-z] [0-9]*$' out)" -eq $((365 - 52))
+
+# The list goes on for six more pages. Each adds a form feed, a title, a blank line and a heading.
+test "$(grep -c '^Trash, 2027 (continued)$' out)" -eq 6
+test "$(sed '1,/^Extra pickups$/d' out | wc -l)" -eq $((365 - 52 + 6 * 4))
+expect_pages_fit out

@@ -185,6 +185,11 @@ Moved pickups
   Fri Jun 4 -> Sat Jun 5: Delayed by Memorial Day.
   Fri Jul 9 -> Sat Jul 10: Delayed by Independence Day (observed).
   Fri Sep 10 -> Sat Sep 11: Delayed by Labor Day.
+
+Maple Falls
+South trash, 2027 (continued)
+
+Moved pickups
   Fri Nov 26 -> Mon Nov 29: Delayed by Thanksgiving and the day after
       Thanksgiving.
   Fri Dec 24 -> Mon Dec 27: Delayed by Christmas Eve and Christmas Day.

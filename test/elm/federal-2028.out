@@ -62,6 +62,11 @@ Moved pickups
   Fri Jan 21 -> Sat Jan 22: Delayed by Martin Luther King Jr. Day.
   Fri Apr 14 -> Sat Apr 15: Delayed by Good Friday.
   Fri Jun 2 -> Sat Jun 3: Delayed by Memorial Day.
+
+Elm
+South trash, 2028 (continued)
+
+Moved pickups
   Fri Jul 7 -> Sat Jul 8: Delayed by Independence Day.
   Fri Sep 8 -> Sat Sep 9: Delayed by Labor Day.
   Fri Nov 24 -> Mon Nov 27: Delayed by Thanksgiving and the day after
