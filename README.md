@@ -131,7 +131,8 @@ read, 3 if you have a choice to make or change, and 4 if the grids or the output
 ## What's proved
 These hold for any rounds, holidays and choices. They share three gaps:
 - It's only tested that a good schedule is accepted, and that each line takes effect as written.
-- The proofs are about days. Printing them, in calendars, questions and lists, is only tested.
+- The proofs are about days and page sizes. Printing days, in calendars, questions and lists, is only
+  tested.
 - It isn't proved that the program never crashes or runs forever.
 
 **The trips** that a calendar is made from, apart from extra pickups (src/plan.stet, src/crews.stet):
@@ -161,6 +162,10 @@ exactly when it's listed as one. A combined pickup has no trip, and so no mark, 
 - A calendar marks just its round's extra pickups for the year, and lists each once, in order.
 - They only fill days that would be blank, and change no other mark. That they change no explanation
   is only tested.
+
+**The pages** (src/text_layout.stet). Each page that's laid out has at most 64 lines, and names its
+round and year. It's only tested that those lines are printed one for one, where the pages break, and
+that no entry is lost or repeated.
 
 **The answers on offer** (src/offers.stet):
 - Any mix of the answers that you're shown settles a round's year, once each question has one.
@@ -200,7 +205,7 @@ calendar is printed. Another year gets one exactly when it's next to YEAR, is fr
 no holidays. Their wording and order, and that the other years' are printed, are only tested.
 
 ## What's only tested
-Reading the schedule, writing dates, laying out the page, the count of collection days, the
+Reading the schedule, writing dates, the rest of the layout, the count of collection days, the
 explanations, wording and gathering the questions, wording the warnings, and the exit codes.
 Generated tests run made-up towns of up to three rounds through the whole program, against a
 separate model:
@@ -209,6 +214,8 @@ separate model:
   `extra` line for each day around New Year, and checks which are accepted.
 - src/clerk.tests checks each question's holidays, offered day and range. It answers them in mixes,
   some now and some later, and tries by itself each day that a question names.
+- src/text_layout.tests prints lists of many lengths, and checks that each entry comes once and in
+  order. It and src/model.tests check every page break, by src/printout.tests.
 - src/warnings.tests checks all that's printed on standard error, for holidays in and around a year.
 - src/yearly_model.tests checks `--holidays` for made-up rules, dates and exceptions. It also checks
   that rules give the same calendars, questions and warnings as their lists do.

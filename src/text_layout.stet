@@ -21,6 +21,16 @@ pub fn calendars(town: Text?, year: Year, sheets: [Sheet]) -> Text {
 fn page_text(page: Lines) -> Text { page.map(line => "{line.trim_end()}\n").join("") }
 
 fn pages_of(town: Text?, year: Year, sheet: Sheet) -> List<Lines> {
+  // Every page fits on the paper.
+  claim result.size > 0 and every page in result { page.size <= 64 }
+
+  // Each one names its round and year, below any town's name.
+  spec title_at = Int(town is not none)
+  claim result[0].get(title_at) == "{sheet.name}, {year.number}"
+  claim every at in 1..result.size {
+    result[at].get(title_at) == "{sheet.name}, {year.number} (continued)"
+  }
+
   town_line: Lines = if town is some(name) { [name] } else { [] }
   title = "{sheet.name}, {year.number}"
   var first_page = town_line + [title] + year_lines(year, sheet)
@@ -33,15 +43,36 @@ fn pages_of(town: Text?, year: Year, sheet: Sheet) -> List<Lines> {
   pages
 }
 
+// Whether `page` is `start` with more lines after it, and still fits if that did.
+spec fn grows_from(page: Lines, start: Lines) -> Bool {
+  start.size <= page.size <= max(start.size, page_lines)
+    and every at, line in start { page[at] == line }
+}
+
+// Whether each page grew from the one that was there before, or from `top` if it's new.
+spec fn are_continued(before: [Lines], top: Lines, pages: [Lines]) -> Bool {
+  before.size <= pages.size and every at, page in pages {
+    grows_from(page, if at < before.size { before[at] } else { top })
+  }
+}
+
 // Adds a list's entries to the last page, and then to as many new ones as they need. Each of those
 // begins with `top`. The heading is only ever added along with an entry, so it's never left behind.
 fn add_list(edit pages: List<Lines>, top: Lines, heading: Str, entries: [Lines]) {
+  require pages.size > 0, top.size <= 2
+
+  claim are_continued(old pages, top, pages)
+
   opening: Lines = ["", heading]
   room = page_lines - top.size - opening.size
   var lead = opening
   for entry in entries {
+    invariant are_continued(old pages, top, pages) and lead.size <= 2
+
     // An entry is one piece, unless it's too long for a page of its own.
     for piece in entry.chunks(room) {
+      invariant are_continued(old pages, top, pages) and lead.size <= 2
+
       if pages[pages.size - 1].size + lead.size + piece.size > page_lines {
         pages.push(top)
         lead = opening
@@ -57,6 +88,8 @@ fn add_list(edit pages: List<Lines>, top: Lines, heading: Str, entries: [Lines])
 
 // Returns the summary, the key and the month grids.
 fn year_lines(year: Year, sheet: Sheet) -> Lines {
+  claim result.size <= 3 + 6 * 9
+
   var lines = Lines()
   lines.push(sheet.summary)
   lines.push("")
@@ -64,6 +97,8 @@ fn year_lines(year: Year, sheet: Sheet) -> Lines {
   lines.push("[  ] pickup    <  > moved pickup    (  ) holiday{extra_key}")
 
   for pair in year.months.chunks(2) {
+    invariant lines.size + 9 * _rest.remaining().size <= 3 + 6 * 9
+
     left = month_lines(pair[0], sheet)
     right = month_lines(pair[1], sheet)
     lines.push("")
@@ -76,6 +111,8 @@ fn year_lines(year: Year, sheet: Sheet) -> Lines {
 }
 
 fn month_lines(month: Month, sheet: Sheet) -> Lines {
+  claim result.size == 2 + month.grid.weeks.size
+
   var lines: Lines = [
     unicode.center(month.title(), month_width),
     month.columns().map(weekday => " {weekday.title[..2]} ").join(""),
