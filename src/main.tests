@@ -5,6 +5,7 @@ import ./grids { Grids }
 const maple_falls: [u8] = embed "../examples/maple-falls.txt"
 const maple_falls_2027: [u8] = embed "../test/maple-falls-2027.out"
 const moved_2027: [u8] = embed "../test/elm/moved-2027.out"
+const past_clash_2027: [u8] = embed "../test/elm/past-clash-2027.out"
 
 // Runs a test's commands on a machine that has this schedule in the file `town`.
 fn with_schedule(schedule: [u8], scene: fn()) {
@@ -155,6 +156,46 @@ test "a move that can't be followed is handed back to the clerk" with scenarios 
         due Mon Aug 9, 2027, collected Mon Aug 9, 2027
       Change the "move" line, or remove it to see the choices.
       """)
+  })
+}
+
+// The pickup that's due on December 21, 2026 runs into the next one.
+fn winter_shutdown(last_day: Int) -> Text {
+  var schedule = """
+    town: Elm
+    crews work: Mon Tue Wed Thu Fri
+    week starts: Monday
+    round Trash: every Monday
+    holiday 2027-05-31: Memorial Day
+    holiday 2028-01-01: New Year's Day
+    """
+
+  for day in 21..=last_day { schedule += "\nholiday 2026-12-{day}: the winter shutdown" }
+  schedule
+}
+
+test "a clash that can't reach the year doesn't hold it up" with scenarios {
+  with_schedule(winter_shutdown(each(25, 30)), () => {
+    expect run_command("town 2027")
+      == CommandResult { stdout: past_clash_2027.utf8_lossy(), stderr: "" }
+    expect run_command("town 2026").exit_code == 3
+  })
+}
+
+test "a clash is asked about if the next pickup is delayed to January 1" with scenarios {
+  with_schedule(winter_shutdown(31), () => {
+    result = run_command("town 2027")
+    expect result.exit_code == 3 and result.stdout == ""
+    expect result.stderr.contains("combine Trash: 2026-12-21")
+  })
+}
+
+test "a past clash's move is checked just if it's into the year" with scenarios {
+  (day, exit_code) =
+    each(("2027-01-01", 3), ("2027-01-02", 3), ("2026-12-23", 0), ("2026-12-29", 0))
+  with_schedule("{winter_shutdown(25)}\nmove Trash: 2026-12-21 to {day}", () => {
+    expect run_command("town 2027").exit_code == exit_code
+    expect run_command("town 2026").exit_code == 3
   })
 }
 
