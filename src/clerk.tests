@@ -123,6 +123,23 @@ fn subjects(questions: [Question]) -> List<(Text, Date)> {
   questions.map(question => (question.route.name, question.due))
 }
 
+test "the clerk is asked about just the clashes that could reach the year" (town: Town)
+    with scenarios {
+  var expected = List<(Text, Date)>()
+  for route in town.routes() {
+    collected = route.dues()
+        .last_where(due => not town.clashes(route, due) and town.delay(due).day.year < town.year)
+      else panic("the holidays begin")
+    for due in route.dues() {
+      if due > collected and town.clashes(route, due) { expected.push((route.name, due)) }
+    }
+  }
+
+  scenarios.run(main.main, autostart: false, () => {
+    expect subjects(ask(town, town.schedule())) == expected
+  })
+}
+
 test "any mix of the answers on offer is accepted" (town: Town, replies: Replies) with scenarios {
   scenarios.run(main.main, autostart: false, () => {
     var schedule = town.schedule(), answers = Answers(), questions = ask(town, schedule), turn = 0

@@ -176,6 +176,15 @@ pub fn trips_around(crews: Crews, round: Round, span: Span) -> List<Trip> {
     dues.size > 0 and every due in dues { round.is_undecided(crews, due) }
   }
 
+  // A clash isn't asked about once a later pickup with no clash is collected before the span.
+  claim if fails Problem.undecided(dues) and round.choices_fit(crews) {
+    every later: Day {
+      if round.is_done_before(crews, later, span.first) {
+        every due in dues { later < due }
+      }
+    }
+  }
+
   // All of the questions come at once, and only when nothing else is in the way.
   claim if fails Problem.undecided(dues) {
     any stretch: Span {

@@ -73,6 +73,16 @@ pub spec fn Round.is_undecided(self, crews: Crews, due: Day) -> Bool {
   @is_due(due) and @has_fate(crews, due, :undecided)
 }
 
+// Whether a pickup is due on `due`, has no clash, and is collected before `limit`.
+pub spec fn Round.is_done_before(self, crews: Crews, due: Day, limit: Day) -> Bool {
+  @is_due(due) and any day in due..limit { @has_fate(crews, due, :by_rule(day)) }
+}
+
+// Whether each of the clerk's choices settles a clash.
+pub spec fn Round.choices_fit(self, crews: Crews) -> Bool {
+  every due, _ in @choices { @is_due(due) and @clashes(crews, due) }
+}
+
 // Whether each extra pickup is on an open day, on which the round has no other trip.
 pub spec fn Round.extras_fit(self, crews: Crews) -> Bool {
   every day in @extras {

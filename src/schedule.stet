@@ -20,8 +20,7 @@ data ExtraLine { line_number: Int, round: Text, day: Day }
 // The round is due on a day that crews work, so only a holiday can delay it. Each of its choices
 // settles a clash, so none is ignored.
 spec fn fits_crews(crews: Crews, round: Round) -> Bool {
-  crews.work_on(round.anchor)
-    and every due, _ in round.choices { round.is_due(due) and round.clashes(crews, due) }
+  crews.work_on(round.anchor) and round.choices_fit(crews)
 }
 
 pub fn Schedule.parse(text: Str) -> Schedule {
