@@ -32,7 +32,8 @@ None.
 - A pickup that crosses New Year is marked and counted only on the calendar of the year in which
   it's collected. Both years' calendars explain it.
 - The clerk is asked about clashes in the year, and those next to it that could carry a pickup into
-  it. Clashes further away don't hold up its calendars.
+  it. Other clashes don't hold up its calendars. Nor does a `move` line for one of them that can't
+  be followed, unless it's a move into the year.
 - The day that's offered for a move is the free one nearest the usual day, and the earlier of two.
   Each offer leaves room for the ones above it, so any mix of the offered lines can be added at once.
 - So can any mix of the days that are said to do. If the round's next question is about the same gap

@@ -124,6 +124,9 @@ which other days will do. If there are several questions, you can answer them al
 mix of the lines and days that you're shown. An extra pickup doesn't count as the next one, or as
 one of those trips, but its day can't be used for a move.
 
+You aren't asked about a clash once a later pickup of that round, with no clash of its own, is
+collected before January 1 of YEAR. A move into YEAR is always checked.
+
 The exit code is 1 for a mistake in the schedule, 2 for a wrong command or a file that can't be
 read, 3 if you have a choice to make or change, and 4 if the grids or the output failed. It's also
 2 if the program was copied without its folder, and 141 if its output's reader went away.
@@ -149,9 +152,8 @@ These hold for any rounds, holidays and choices. They share three gaps:
 - In a schedule with no mistakes, a move is only refused for a day off or for being out of order.
   A move to an extra pickup's day is a mistake, and any mistake holds up every year.
 - Only clashes in or near a year hold it up, and a round's are all asked about at once. "Near" goes
-  back to the last pickup with no clash that's due at least a week before the year, or two weeks for
-  an alternate-week round. It goes on to the first with no clash after the year. It reaches further
-  only to take in a move into the year.
+  back to the last pickup with no clash that's collected before January 1. It goes on to the first
+  with no clash that's due after the year. It reaches further only to take in a move into the year.
 
 **The marks** (src/sheet.stet). Every round gets a calendar. On it, a day is a usual pickup exactly
 when that day's own trip is made on it, a moved one exactly when another day's trip is, and a holiday

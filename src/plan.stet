@@ -38,15 +38,12 @@ pub spec fn are_in_order(trips: [Trip]) -> Bool {
   }
 }
 
-// Whether every pickup that can matter to a span lies between these two. A delay is shorter than
-// the round's period, and neither end clashes, so no pickup beyond them can be carried into the
-// span.
+// Whether every pickup that can matter to a span lies between these two. Neither end clashes, and
+// both are collected outside the span, so no pickup beyond them can be carried into it.
 pub spec fn Span.encloses(self, crews: Crews, round: Round, span: Span) -> Bool {
-  round.is_due(@first)
-    and not round.clashes(crews, @first)
+  round.is_done_before(crews, @first, span.first)
     and round.is_due(@last)
     and not round.clashes(crews, @last)
-    and @first + round.period() <= span.first
     and span.last < @last
     and every due, choice in round.choices {
       if choice is :move(day) and span.first <= day <= span.last { @first <= due < @last }
@@ -93,9 +90,9 @@ fn pickups_around(crews: Crews, round: Round, span: Span) -> Span {
     }
   }
 
-  var earliest = span.first - round.period(), latest = span.last
+  var earliest = span.first - 1, latest = span.last
   for due, choice in round.choices {
-    invariant earliest <= span.first - round.period() and span.last <= latest
+    invariant earliest < span.first and span.last <= latest
     invariant every done, chosen in round.choices {
       if not _rest.has(done) and chosen is :move(day) and span.first <= day <= span.last {
         earliest <= done <= latest
@@ -113,7 +110,7 @@ fn pickups_around(crews: Crews, round: Round, span: Span) -> Span {
   }
 
   var first = round.latest_due(earliest), last = round.latest_due(latest) + round.period()
-  while round.fate(crews, first) is not :by_rule(_) {
+  while not (round.fate(crews, first) is :by_rule(day) and day < span.first) {
     invariant round.is_due(first) and first <= earliest
     invariant every other: Span {
       if other.encloses(crews, round, span) { other.first <= first }
@@ -287,6 +284,14 @@ pub fn trips_around(crews: Crews, round: Round, span: Span) -> List<Trip> {
 
   proof trips_show_order(crews, round, around, trips)
   prove around.waits_on(crews, round, undecided)
+  prove every later: Day {
+    if round.choices_fit(crews) and round.is_done_before(crews, later, span.first) {
+      later <= around.first
+    }
+  } by {
+    could_start_later(crews, round, span, around, later)
+  }
+
   if not undecided.is_empty() { fail Problem.undecided(undecided) }
   trips
 }
@@ -306,4 +311,21 @@ proof fn trips_show_order(crews: Crews, round: Round, around: Span, trips: [Trip
   }
 
   claim around.is_orderly(crews, round)
+}
+
+// A move into the span from before `later` would be out of order, so there is none.
+proof fn could_start_later(crews: Crews, round: Round, span: Span, around: Span, later: Day) {
+  require around.encloses(crews, round, span), around.is_orderly(crews, round)
+  require round.choices_fit(crews), round.is_done_before(crews, later, span.first)
+
+  claim Span { first: later, last: around.last }.encloses(crews, round, span)
+
+  prove any day in later..span.first { round.goes_out(crews, later, day) }
+  prove every due, choice in round.choices {
+    if choice is :move(day) { round.goes_out(crews, due, day) }
+  }
+
+  prove every due, choice in round.choices {
+    if choice is :move(day) and span.first <= day <= span.last { later <= due }
+  }
 }
