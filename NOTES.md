@@ -19,6 +19,7 @@ None.
 9. An extra pickup never moves or removes any other pickup.
 10. Two schedule lines, neither blank nor a comment, are never accepted as one.
 11. Every page names its round and year and has at most 64 lines, and no entry is lost or repeated.
+12. A clash whose answer could change YEAR's calendars is always asked about.
 
 ## Other rules
 - A delay that spills past the end of the week shares a day with the next week's rounds. With

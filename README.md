@@ -154,6 +154,9 @@ These hold for any rounds, holidays and choices. They share three gaps:
 - Only clashes in or near a year hold it up, and a round's are all asked about at once. "Near" goes
   back to the last pickup with no clash that's collected before January 1. It goes on to the first
   with no clash that's due after the year. It reaches further only to take in a move into the year.
+- A clash that's due in the year, or that any accepted answers would have collected in it, holds the
+  year up. It's among the questions, unless a move is refused first. That no other clash's answer
+  changes an explanation is only tested.
 
 **The marks** (src/sheet.stet). Every round gets a calendar. On it, a day is a usual pickup exactly
 when that day's own trip is made on it, a moved one exactly when another day's trip is, and a holiday

@@ -131,3 +131,23 @@ proof fn counts_grow(crews: Crews, from: Day, middle: Day, to: Day) {
 
   if middle < to { counts_grow(crews, from, middle, to - 1) }
 }
+
+// If the crews reach a pickup before `limit`, there's a day on which they do.
+pub proof fn is_reached_on_a_day(crews: Crews, due: Day, limit: Day) {
+  require due <= limit
+
+  decreases limit - due
+  claim if crews.reach_before(due, limit) {
+    any day in due..limit { crews.reach_on(due, day) }
+  }
+
+  open_days_are_workdays(crews, crews.first_of_week(due), due)
+  if due < limit { is_reached_on_a_day(crews, due, limit - 1) }
+}
+
+proof fn open_days_are_workdays(crews: Crews, from: Day, to: Day) {
+  decreases to - from
+  claim crews.open_days_in(from, to) <= crews.workdays_in(from, to)
+
+  if from < to { open_days_are_workdays(crews, from, to - 1) }
+}

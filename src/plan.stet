@@ -1,5 +1,5 @@
 // Expands a round into the trips that its crew makes.
-import ./crews { Crews }
+import ./crews { Crews, is_reached_on_a_day }
 import ./days { Day }
 import ./rounds { Round }
 
@@ -191,6 +191,15 @@ pub fn trips_around(crews: Crews, round: Round, span: Span) -> List<Trip> {
     }
   }
 
+  // There are no trips while a clash that can matter waits for the clerk.
+  claim if succeeds {
+    any stretch: Span {
+      stretch.encloses(crews, round, span)
+        and stretch.is_orderly(crews, round)
+        and stretch.waits_on(crews, round, [])
+    }
+  }
+
   // Nothing that's further away holds the span up.
   claim every stretch: Span {
     if stretch.encloses(crews, round, span)
@@ -294,6 +303,63 @@ pub fn trips_around(crews: Crews, round: Round, span: Span) -> List<Trip> {
 
   if not undecided.is_empty() { fail Problem.undecided(undecided) }
   trips
+}
+
+// Whether the span's calendar shows this pickup, because it's due or collected in the span.
+spec fn is_shown(span: Span, trips: [Trip], due: Day) -> Bool {
+  span.first <= due <= span.last or any trip in trips {
+    trip.first_due <= due <= trip.due and span.first <= trip.day <= span.last
+  }
+}
+
+// If any answers that would be accepted put a clash on the calendar, it isn't passed over.
+pub proof fn clash_that_matters_is_asked(
+  crews: Crews,
+  round: Round,
+  span: Span,
+  due: Day,
+  answered: Round,
+) {
+  require round.is_undecided(crews, due)
+  require answered.rhythm == round.rhythm, answered.anchor == round.anchor
+
+  claim if trips_around(crews, answered, span) returns trips and is_shown(span, trips, due) {
+    not (trips_around(crews, round, span) succeeds)
+      and if trips_around(crews, round, span) fails Problem.undecided(dues) { dues.has(due) }
+  }
+
+  if trips_around(crews, answered, span) returns trips and is_shown(span, trips, due) {
+    prove every stretch: Span {
+      if stretch.encloses(crews, round, span) { stretch.first <= due <= stretch.last }
+    } by {
+      shown_is_enclosed(crews, answered, span, stretch, trips, due)
+    }
+  }
+}
+
+// No pickup can be carried past one that has no clash.
+proof fn shown_is_enclosed(
+  crews: Crews,
+  round: Round,
+  span: Span,
+  ends: Span,
+  trips: [Trip],
+  due: Day,
+) {
+  require round.is_done_before(crews, ends.first, span.first)
+  require round.is_due(ends.last), not round.clashes(crews, ends.last), span.last < ends.last
+  require any stretch: Span {
+    stretch.encloses(crews, round, span) and stretch.is_orderly(crews, round)
+  }
+
+  require every trip in trips { follows_rules(crews, round, trip) }
+  require is_shown(span, trips, due)
+
+  claim ends.first <= due <= ends.last
+
+  prove any day in ends.first..span.first { round.goes_out(crews, ends.first, day) }
+
+  is_reached_on_a_day(crews, ends.last, ends.last + round.period())
 }
 
 proof fn trips_show_order(crews: Crews, round: Round, around: Span, trips: [Trip]) {
