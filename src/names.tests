@@ -2,6 +2,8 @@
 import server/scenarios { CommandResult, run_command }
 import ./main
 
+const spaced_2027: [u8] = embed "../test/spaced-2027.out"
+
 const crews = "crews work: Mon Tue Wed Thu Fri"
 
 fn expect_mistake(schedule: Str, message: Str) {
@@ -42,5 +44,39 @@ test "a comment after a name is a mistake" with scenarios {
       holiday every last Monday in May: Memorial Day # check the date
       """,
     "line 4: a comment needs its own line. In the holiday's name, a # needs a digit right after it",
+  )
+}
+
+test "an extra pickup finds its round, however the name is spaced" with scenarios {
+  schedule = """
+    {crews}
+    week starts: Monday
+    round North trash: every Monday
+    extra North\u{a0}trash: 2027-03-03
+    extra NORTH  trash: 2027-04-14
+    holiday 2026-12-25: Christmas Day
+    holiday 2027-01-18: Martin Luther King Jr. Day
+    holiday 2027-02-15: Presidents' Day
+    holiday 2027-05-31: Memorial Day
+    holiday 2027-07-05: Independence Day
+    holiday 2027-09-06: the Ward #2 fair
+    holiday 2028-01-01: New Year's Day
+    """
+
+  scenarios.run(main.main, autostart: false, files: [("town", schedule.bytes)], () => {
+    expect run_command("town 2027")
+      == CommandResult { stdout: spaced_2027.utf8_lossy(), stderr: "" }
+  })
+}
+
+test "a second round whose name is only spaced differently is a mistake" with scenarios {
+  expect_mistake(
+    """
+      {crews}
+      round North trash: every Monday
+      round North\u{a0} trash: every Friday
+      holiday every May 31: Memorial Day
+      """,
+    "line 3: line 2 already gives a round with this name",
   )
 }
