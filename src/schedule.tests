@@ -1,3 +1,4 @@
+import arrays
 import ./samples { alternating, crews_off, on }
 
 // Crews work on one day, so the holiday makes the pickup run into the next.
@@ -79,6 +80,50 @@ test "an extra pickup finds its round, wherever its line is" {
 
   expect schedule.rounds.map(round => round.extras.keys())
     == [[on("2027-06-01")], [on("2027-06-01"), on("9998-12-29")]]
+}
+
+table Space       | text: Str {
+  plain           | " "
+  tab             | "\t"
+  no_break        | "\u{a0}"
+  narrow_no_break | "\u{202f}"
+  figure          | "\u{2007}"
+}
+
+data Spelling { space: Space, more_spaces: List<Space>, is_in_capitals: Bool }
+
+fn Spelling.name(self) -> Text {
+  gap = @space.text + @more_spaces.map(space => space.text).join("")
+  if @is_in_capitals { "CÔTE{gap}B{gap}2" } else { "Côte{gap}B{gap}2" }
+}
+
+test "every line knows a round by its name, however that's spaced" (spellings: [Spelling; 3]) {
+  [own, second, third] = arrays.map(spellings, spelling => spelling.name())
+  text = """
+    round {own}: every Monday
+    round CôteB 2: every Monday
+    round Cô te B 2: every Monday
+    crews work: Mon Tue
+    holiday 2027-01-18: Off
+    holiday 2027-01-19: Off
+    move {second}: 2027-01-18 to 2027-01-12
+    extra {second}: 2027-01-26
+    """
+
+  rounds = Schedule.parse(text).rounds
+  expect rounds[0].name == own.replace("\t", " ")
+  expect rounds.map(round => (round.choices.size, round.extras.size)) == [(1, 1), (0, 0), (0, 0)]
+  for (line, message) in [
+    ("round *: every Tuesday", "line 1 already gives a round with this name"),
+    ("combine *: 2027-01-18", "line 7 already gives a choice for this pickup"),
+    ("extra *: 2027-01-26", "line 8 already gives this round an extra pickup on this date"),
+    ("extra *: 2027-01-12", "line 7 already moves one of this round's pickups to this date"),
+  ] {
+    expect Schedule.parse("{text}\n{line.replace("*", third)}") fails Mistake {
+      line_number: 9,
+      message,
+    }
+  }
 }
 
 test "a line that doesn't fit with the others is refused" {
