@@ -63,7 +63,8 @@ None.
 - `--holidays` needs a whole schedule with no mistakes. It doesn't ask Python for any grids.
 - Lines end in LF or CR LF. Any other line break inside a line is a mistake, even in a comment.
 - A round has one weekday, which has to be one that crews work. Twice a week is two rounds.
-- Round names are compared without regard to case.
+- In a round's name, the no-break spaces are U+00A0, U+2007 and U+202F. Other odd spaces, such as an
+  em space, make another name. A tab in any name is printed as a space.
 - Dates are in the years 1 to 9998: Python has no year 0, and a delay needs the year after.
 - A list's heading goes to the next page with its first entry, and no page ends in a blank line.
 - An explanation that's too long for a page of its own still starts a new one. It fills each page

@@ -57,6 +57,8 @@ weekdays and months can be in any case.
   have run together are a mistake. But a line that's joined onto the end of a comment isn't noticed.
 - A comment needs its own line. In the town's name or a holiday's, a `#` is a mistake unless a digit
   from 0 to 9 comes right after it, as in `the Ward #2 fair`.
+- Rounds' names are compared without regard to case, and any run of spaces, tabs and no-break spaces
+  counts as one space. A round is printed as its `round` line spells it.
 - For an alternate-week round, give any one of its usual days. The line stays right in every year.
 - Give each holiday by a rule, which holds in every year, or by the date that crews take off. Delays
   cross New Year, so with dates, include the December before and the January after. You're warned

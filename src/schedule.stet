@@ -73,7 +73,7 @@ pub fn Schedule.parse(text: Str) -> Schedule {
   for at, round in rounds {
     invariant every done in rounds[..at] { crews.work_on(done.anchor) }
 
-    key = unicode.name_key(round.name)
+    key = round_key(round.name)
     positions[key] = at
     if not crews.is_workday(round.anchor) {
       fail Mistake { line_number: line_numbers.get(:round(key)), message: no_work_on(round.anchor) }
@@ -95,7 +95,7 @@ pub fn Schedule.parse(text: Str) -> Schedule {
     line.check(crews, rounds[at])
     if line.choice is :move(day) and rounds[at].extras.has(day) {
       fail Mistake {
-        line_number: line_numbers.get(:extra(unicode.name_key(line.round), day)),
+        line_number: line_numbers.get(:extra(round_key(line.round), day)),
         message: "line {line.line_number} already moves one of this round's pickups to this date",
       }
     }
@@ -232,12 +232,12 @@ fn subject_of(line: lines.Line) -> Subject? {
     :town(_) => :town
     :crews_work(_) => :crews_work
     :week_starts(_) => :week_starts
-    :round(round) => :round(unicode.name_key(round.name))
+    :round(round) => :round(round_key(round.name))
     :holiday(day, _) => :holiday(day)
     :holiday_rule(rule) => :holiday_rule(rule.anchor, rule.shift)
     :no_holiday(day) => :no_holiday(day)
-    :choice(round, due, _) => :choice(unicode.name_key(round), due)
-    :extra(round, day) => :extra(unicode.name_key(round), day)
+    :choice(round, due, _) => :choice(round_key(round), due)
+    :extra(round, day) => :extra(round_key(round), day)
   }
 }
 
@@ -261,8 +261,14 @@ fn missing(example: Str) -> Mistake {
 
 fn no_work_on(day: Day) -> Text { "crews don't work on {weekday_of(day).title}s" }
 
+// Two names are the same round's if they have the same key. Their tabs are already spaces.
+fn round_key(name: Str) -> Text {
+  spaced = name.replace("\u{a0}", " ").replace("\u{2007}", " ").replace("\u{202f}", " ")
+  unicode.name_key(spaced.words().list().join(" "))
+}
+
 fn find_round(positions: Map<Text, Int>, name: Str, line_number: Int) -> Int {
-  positions.get(unicode.name_key(name))
+  positions.get(round_key(name))
     else fail Mistake { line_number, message: "there's no round named {name}" }
 }
 
