@@ -332,7 +332,7 @@ pub proof fn clash_that_matters_is_asked(
     prove every stretch: Span {
       if stretch.encloses(crews, round, span) { stretch.first <= due <= stretch.last }
     } by {
-      shown_is_enclosed(crews, answered, span, stretch, trips, due)
+      shown_is_enclosed(crews, round, answered, span, stretch, trips, due)
     }
   }
 }
@@ -341,25 +341,39 @@ pub proof fn clash_that_matters_is_asked(
 proof fn shown_is_enclosed(
   crews: Crews,
   round: Round,
+  answered: Round,
   span: Span,
   ends: Span,
   trips: [Trip],
   due: Day,
 ) {
-  require round.is_done_before(crews, ends.first, span.first)
-  require round.is_due(ends.last), not round.clashes(crews, ends.last), span.last < ends.last
+  require ends.encloses(crews, round, span)
+  require answered.rhythm == round.rhythm, answered.anchor == round.anchor
   require any stretch: Span {
-    stretch.encloses(crews, round, span) and stretch.is_orderly(crews, round)
+    stretch.encloses(crews, answered, span) and stretch.is_orderly(crews, answered)
   }
 
-  require every trip in trips { follows_rules(crews, round, trip) }
+  require every trip in trips { follows_rules(crews, answered, trip) }
   require is_shown(span, trips, due)
 
   claim ends.first <= due <= ends.last
 
-  prove any day in ends.first..span.first { round.goes_out(crews, ends.first, day) }
+  prove every day in ends.first..span.first {
+    if round.has_fate(crews, ends.first, :by_rule(day)) {
+      answered.goes_out(crews, ends.first, day)
+    }
+  }
 
-  is_reached_on_a_day(crews, ends.last, ends.last + round.period())
+  is_reached_on_a_day(crews, ends.last, ends.last + answered.period())
+  prove every trip in trips {
+    if ends.last < trip.due {
+      any day in ends.last..trip.due { answered.goes_out(crews, ends.last, day) }
+    }
+  }
+
+  prove every trip in trips {
+    if span.first <= trip.day <= span.last { ends.first < trip.due < ends.last }
+  }
 }
 
 proof fn trips_show_order(crews: Crews, round: Round, around: Span, trips: [Trip]) {
