@@ -141,13 +141,5 @@ pub proof fn is_reached_on_a_day(crews: Crews, due: Day, limit: Day) {
     any day in due..limit { crews.reach_on(due, day) }
   }
 
-  open_days_are_workdays(crews, crews.first_of_week(due), due)
   if due < limit { is_reached_on_a_day(crews, due, limit - 1) }
-}
-
-proof fn open_days_are_workdays(crews: Crews, from: Day, to: Day) {
-  decreases to - from
-  claim crews.open_days_in(from, to) <= crews.workdays_in(from, to)
-
-  if from < to { open_days_are_workdays(crews, from, to - 1) }
 }

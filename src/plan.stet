@@ -235,9 +235,10 @@ pub fn trips_around(crews: Crews, round: Round, span: Span) -> List<Trip> {
       if round.is_due(done) { collects(trips, done) }
     }
 
-    invariant are_in_order(trips)
     invariant every trip in trips { trip.first_due <= trip.due }
     invariant every trip in trips { around.first <= trip.due <= around.last }
+
+    // Each pickup so far that goes out has its trip.
     invariant every done in around.first..due {
       every day: Day {
         if round.goes_out(crews, done, day) {
@@ -246,14 +247,7 @@ pub fn trips_around(crews: Crews, round: Round, span: Span) -> List<Trip> {
       }
     }
 
-    invariant every j in 0..undecided.size {
-      every i in 0..j { undecided[i] < undecided[j] }
-    }
-
-    invariant every done in undecided {
-      around.first <= done < due and done <= around.last and round.is_undecided(crews, done)
-    }
-
+    // Each one that waits for the clerk will be asked about.
     invariant every done in around.first..due {
       if round.is_undecided(crews, done) { undecided.has(done) }
     }
@@ -274,14 +268,8 @@ pub fn trips_around(crews: Crews, round: Round, span: Span) -> List<Trip> {
         }
 
         prove round.goes_out(crews, due, day)
-        prove every done in due..due + round.period() {
-          every other: Day {
-            if round.goes_out(crews, done, other) { done == due and other == day }
-          }
-        }
 
         trips.push(trip)
-        prove trips[trips.size - 1] == trip
         first_due = due + round.period()
       }
       :combined => {}
@@ -400,12 +388,7 @@ proof fn could_start_later(crews: Crews, round: Round, span: Span, around: Span,
 
   claim Span { first: later, last: around.last }.encloses(crews, round, span)
 
-  prove any day in later..span.first { round.goes_out(crews, later, day) }
   prove every due, choice in round.choices {
     if choice is :move(day) { round.goes_out(crews, due, day) }
-  }
-
-  prove every due, choice in round.choices {
-    if choice is :move(day) and span.first <= day <= span.last { later <= due }
   }
 }

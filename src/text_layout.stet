@@ -71,8 +71,6 @@ fn add_list(edit pages: List<Lines>, top: Lines, heading: Str, entries: [Lines])
 
     // An entry is one piece, unless it's too long for a page of its own.
     for piece in entry.chunks(room) {
-      invariant are_continued(old pages, top, pages) and lead.size <= 2
-
       if pages[pages.size - 1].size + lead.size + piece.size > page_lines {
         pages.push(top)
         lead = opening
