@@ -1,4 +1,3 @@
-import arrays
 import ./samples { alternating, crews_off, on }
 
 // Crews work on one day, so the holiday makes the pickup run into the next.
@@ -98,7 +97,7 @@ fn Spelling.name(self) -> Text {
 }
 
 test "every line knows a round by its name, however that's spaced" (spellings: [Spelling; 3]) {
-  [own, second, third] = arrays.map(spellings, spelling => spelling.name())
+  (own, second, third) = (spellings[0].name(), spellings[1].name(), spellings[2].name())
   text = """
     round {own}: every Monday
     round CôteB 2: every Monday
