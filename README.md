@@ -218,7 +218,8 @@ Generated tests run made-up towns of up to three rounds through the whole progra
 separate model:
 - src/model.tests reads two years' printed calendars back, and checks every date, weekday, mark and
   count, each explanation's dates and holidays, and the list of extra pickups. It also tries an
-  `extra` line for each day around New Year, and checks which are accepted.
+  `extra` line for each day around New Year, and checks which are accepted. And it checks that
+  a year's calendars stay the same once the questions of the year next to it are answered.
 - src/clerk.tests checks each question's holidays, offered day and range. It answers them in mixes,
   some now and some later, and tries by itself each day that a question names.
 - src/text_layout.tests prints lists of many lengths, and checks that each entry comes once and in

@@ -166,6 +166,18 @@ test "two years' printed calendars agree with a model" (town: Town, moves: u8) w
   })
 }
 
+test "answers that a year didn't ask for don't change its calendars" (town: Town, moves: u8)
+    with scenarios {
+  scenarios.run(main.main, autostart: false, () => {
+    for (year, other) in [(town.year, town.year - 1), (town.year - 1, town.year)] {
+      var schedule = town.schedule(), answers = Answers()
+      calendars = print_year(year, edit schedule, edit answers, moves)
+      _ = print_year(other, edit schedule, edit answers, moves)
+      expect run_command("town {year}").stdout == calendars
+    }
+  })
+}
+
 test "an extra line is accepted just if its day is open and free" (town: Town, moves: u8)
     with scenarios {
   scenarios.run(main.main, autostart: false, () => {
