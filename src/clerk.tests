@@ -2,7 +2,7 @@
 // allow, and checks each question against a model that calls none of the program's code.
 import time { Date }
 import server/scenarios { run_command, write_file }
-import ./main
+import ./command { with_files }
 import ./towns { Answers, Route, Town, plus, spelled }
 
 data Question {
@@ -135,13 +135,11 @@ test "the clerk is asked about just the clashes that could reach the year" (town
     }
   }
 
-  scenarios.run(main.main, autostart: false, () => {
-    expect subjects(ask(town, town.schedule())) == expected
-  })
+  with_files([], () => { expect subjects(ask(town, town.schedule())) == expected })
 }
 
 test "any mix of the answers on offer is accepted" (town: Town, replies: Replies) with scenarios {
-  scenarios.run(main.main, autostart: false, () => {
+  with_files([], () => {
     var schedule = town.schedule(), answers = Answers(), questions = ask(town, schedule), turn = 0
     while not questions.is_empty() {
       check_offers(town, answers, questions)
@@ -169,7 +167,7 @@ test "any mix of the answers on offer is accepted" (town: Town, replies: Replies
 }
 
 test "each day that's said to do is accepted by itself" (town: Town) with scenarios {
-  scenarios.run(main.main, autostart: false, () => {
+  with_files([], () => {
     schedule = town.schedule()
     questions = ask(town, schedule)
     for at, question in questions {
@@ -184,7 +182,7 @@ test "each day that's said to do is accepted by itself" (town: Town) with scenar
 
 test "a day that's offered above is accepted if the pickups above leave it" (town: Town)
     with scenarios {
-  scenarios.run(main.main, autostart: false, () => {
+  with_files([], () => {
     schedule = town.schedule()
     questions = ask(town, schedule)
     for at, question in questions {

@@ -1,16 +1,9 @@
 // Runs the real main on schedules that have extra pickups.
-import server/scenarios { CommandResult, run_command, write_file }
-import ./main
+import server/scenarios { run_command, write_file }
+import ./command { elm, expect_mistake, printed, saved, with_schedule }
 
-const extra_2027: [u8] = embed "../test/elm/extra-2027.out"
-const extras_2027: [u8] = embed "../test/elm/extras-2027.out"
-const no_extra_2028: [u8] = embed "../test/elm/no-extra-2028.out"
-const extra_ends_2027: [u8] = embed "../test/elm/extra-ends-2027.out"
-
-const elm = """
-  town: Elm
-  crews work: Mon Tue Wed Thu Fri Sat
-  week starts: Sunday
+const elm_recycling = """
+  {elm}
   round North recycling: every other Monday including 2027-01-04
   holiday every January 1: New Year's Day
   holiday every last Monday in May: Memorial Day
@@ -19,7 +12,7 @@ const elm = """
   """
 
 // The pickup that's due on August 2 runs into the next one.
-const shutdown = """
+const six_day_strike = """
   crews work: Mon Tue Wed Thu Fri Sat
   round Trash: every Monday
   holiday 2027-08-02: the strike
@@ -30,27 +23,11 @@ const shutdown = """
   holiday 2027-08-07: the strike
   """
 
-fn with_schedule(schedule: [u8], scene: fn()) {
-  scenarios.run(main.main, autostart: false, files: [("town", schedule)], scene)
-}
-
-fn printed(output: [u8]) -> CommandResult {
-  CommandResult { stdout: output.utf8_lossy(), stderr: "" }
-}
-
-fn expect_mistake(schedule: Str, message: Str) {
-  with_schedule(schedule, () => {
-    for command in ["town 2027", "town 1", "town 9998 --holidays"] {
-      expect run_command(command) == CommandResult { exit_code: 1, stderr: "pickups: {message}\n" }
-    }
-  })
-}
-
 test "an extra pickup is marked, counted and listed, in its own year alone" with scenarios {
-  schedule = "{elm}\nextra North recycling: 2027-12-27\nextra North recycling: 2029-01-05"
+  schedule = "{elm_recycling}\nextra North recycling: 2027-12-27\nextra North recycling: 2029-01-05"
   with_schedule(schedule, () => {
-    expect run_command("town 2027") == printed(extra_2027)
-    expect run_command("town 2028") == printed(no_extra_2028)
+    expect run_command("town 2027") == printed(saved("extra-2027.out"))
+    expect run_command("town 2028") == printed(saved("no-extra-2028.out"))
   })
 }
 
@@ -58,13 +35,15 @@ test "extra pickups are listed in order, on their own round's calendar alone" wi
   schedule = """
     EXTRA north TRASH: 2027-12-30
     round North trash: every Monday
-    {elm}
+    {elm_recycling}
     extra North trash: 2027-06-02
     extra North trash: 2028-04-22
     Extra North Trash: 2027-04-24
     """
 
-  with_schedule(schedule, () => { expect run_command("town 2027") == printed(extras_2027) })
+  with_schedule(schedule, () => {
+    expect run_command("town 2027") == printed(saved("extras-2027.out"))
+  })
 }
 
 test "extra pickups can be on a year's first and last days, and for two rounds" with scenarios {
@@ -79,7 +58,9 @@ test "extra pickups can be on a year's first and last days, and for two rounds" 
     holiday every fourth Thursday in November: Thanksgiving
     """
 
-  with_schedule(schedule, () => { expect run_command("town 2027") == printed(extra_ends_2027) })
+  with_schedule(schedule, () => {
+    expect run_command("town 2027") == printed(saved("extra-ends-2027.out"))
+  })
 }
 
 test "a mistake in an extra line is reported with its line, whatever the year" with scenarios {
@@ -101,7 +82,7 @@ test "a mistake in an extra line is reported with its line, whatever the year" w
     ),
   )
 
-  expect_mistake("{elm}\n{first}\n{second}", "line 10: {message}")
+  expect_mistake("{elm_recycling}\n{first}\n{second}", "line 10: {message}")
 }
 
 test "an extra pickup can't be on a day off" with scenarios {
@@ -111,13 +92,16 @@ test "an extra pickup can't be on a day off" with scenarios {
     ("2040-11-22", "crews are off that day, for Thanksgiving"),
   )
 
-  expect_mistake("extra North recycling: {date}\n{elm}", "line 1: {message}")
+  expect_mistake("extra North recycling: {date}\n{elm_recycling}", "line 1: {message}")
 }
 
 test "an extra pickup can be on a day that an exception frees" with scenarios {
-  with_schedule("{elm}\nextra North recycling: 2027-12-25\nno holiday: 2027-12-25", () => {
-    expect run_command("town 2027").stdout.contains(`[20] 21  22  23  24 {25}`)
-  })
+  with_schedule(
+    "{elm_recycling}\nextra North recycling: 2027-12-25\nno holiday: 2027-12-25",
+    () => {
+      expect run_command("town 2027").stdout.contains(`[20] 21  22  23  24 {25}`)
+    },
+  )
 }
 
 test "an extra pickup can't share a day with a usual or a delayed one" with scenarios {
@@ -125,7 +109,7 @@ test "an extra pickup can't share a day with a usual or a delayed one" with scen
     each(("2027-12-20", "2027-12-20"), ("2029-01-02", "2029-01-01"), ("2030-01-02", "2029-12-31"))
 
   expect_mistake(
-    "extra north recycling: {date}\n{elm}\nholiday 2029-12-31: New Year's Eve",
+    "extra north recycling: {date}\n{elm_recycling}\nholiday 2029-12-31: New Year's Eve",
     "line 1: North recycling already goes out that day, for the pickup due {due}",
   )
 }
@@ -137,13 +121,13 @@ test "an extra pickup can't share a day with a moved one" with scenarios {
   )
 
   expect_mistake(
-    "{shutdown}\n{lines}",
+    "{six_day_strike}\n{lines}",
     "line {extra_line}: line {move_line} already moves one of this round's pickups to this date",
   )
 }
 
 fn with_july_extras(days: [Int]) -> Text {
-  shutdown + days.map(day => "\nextra Trash: 2027-07-{day}").join("")
+  six_day_strike + days.map(day => "\nextra Trash: 2027-07-{day}").join("")
 }
 
 test "an extra pickup's day isn't offered for a move, or said to do" with scenarios {
@@ -179,7 +163,7 @@ test "extra pickups can take every free day, and settle no clash" with scenarios
 }
 
 test "--holidays says nothing of extra pickups" with scenarios {
-  with_schedule("{elm}\nextra North recycling: 2027-12-27", () => {
+  with_schedule("{elm_recycling}\nextra North recycling: 2027-12-27", () => {
     expect run_command("town 2027 --holidays") == printed("""
       holiday 2027-01-01: New Year's Day
       holiday 2027-05-31: Memorial Day

@@ -1,24 +1,11 @@
 // These tests run the real main, with the real Python, on a simulated machine.
 import server/scenarios { CommandResult, run_command, start_command, write_file }
+import ./command { expect_mistake, maple_falls, printed, refusal, saved, with_schedule }
 import ./grids { Grids }
-
-const maple_falls: [u8] = embed "../examples/maple-falls.txt"
-const maple_falls_2027: [u8] = embed "../test/maple-falls-2027.out"
-const moved_2027: [u8] = embed "../test/elm/moved-2027.out"
-const past_clash_2027: [u8] = embed "../test/elm/past-clash-2027.out"
-
-// Runs a test's commands on a machine that has this schedule in the file `town`.
-fn with_schedule(schedule: [u8], scene: fn()) {
-  scenarios.run(main, autostart: false, files: [("town", schedule)], scene)
-}
-
-fn refusal(exit_code: u8, message: Str) -> CommandResult {
-  CommandResult { exit_code, stderr: "pickups: {message}\n" }
-}
 
 test "the example town's calendars" with scenarios {
   with_schedule(maple_falls, () => {
-    expect run_command("town 2027") == CommandResult { stdout: maple_falls_2027.utf8_lossy() }
+    expect run_command("town 2027") == printed(saved("maple-falls-2027.out"))
   })
 }
 
@@ -34,7 +21,8 @@ test "the clerk is warned of a year with no holidays, and still gets calendars" 
   })
 }
 
-const shutdown = """
+// The trash that's due on August 2 runs into the next pickup. The paper is only delayed.
+const three_day_strike = """
   crews work: Mon Tue Wed
   round Trash: every Monday
   round Paper: every other Monday including 2027-08-02
@@ -48,7 +36,7 @@ fn choice_needed(question: Str) -> CommandResult {
 }
 
 test "the clerk is asked about a clash, and either answer settles it" with scenarios {
-  with_schedule(shutdown, () => {
+  with_schedule(three_day_strike, () => {
     expect run_command("town 2027") == choice_needed("""
       Trash: the pickup due Mon Aug 2, 2027 would run into the next one.
       That's due Mon Aug 9, 2027, and the delay is from the strike.
@@ -59,9 +47,9 @@ test "the clerk is asked about a clash, and either answer settles it" with scena
       Any working day from 2027-07-27 to 2027-07-28 will do.
       """)
 
-    write_file("town", "{shutdown}\n    combine Trash: 2027-08-02")
+    write_file("town", "{three_day_strike}\n    combine Trash: 2027-08-02")
     expect run_command("town 2027").stdout.contains("Mon Aug 2 -> Mon Aug 9: Combined with")
-    write_file("town", "{shutdown}\n    move Trash: 2027-08-02 to 2027-07-28")
+    write_file("town", "{three_day_strike}\n    move Trash: 2027-08-02 to 2027-07-28")
     expect run_command("town 2027").stdout.contains("Mon Aug 2 -> Wed Jul 28: Moved by the office")
   })
 }
@@ -79,7 +67,7 @@ test "a clerk who types in capitals can move a pickup" with scenarios {
 
   for day in 2..=7 { schedule += "\nholiday 2027-08-0{day}: the summer shutdown" }
   with_schedule(schedule, () => {
-    expect run_command("town 2027") == CommandResult { stdout: moved_2027.utf8_lossy(), stderr: "" }
+    expect run_command("town 2027") == printed(saved("moved-2027.out"))
   })
 }
 
@@ -143,13 +131,13 @@ test "a move isn't offered to a date that a schedule can't name" with scenarios 
 }
 
 test "a move that can't be followed is handed back to the clerk" with scenarios {
-  with_schedule("{shutdown}\nmove Trash: 2027-08-02 to 2027-08-03", () => {
+  with_schedule("{three_day_strike}\nmove Trash: 2027-08-02 to 2027-08-03", () => {
     expect run_command("town 2027") == choice_needed("""
       Trash: the pickup due Mon Aug 2, 2027 can't be moved to Tue Aug 3, 2027.
       Crews are off that day. Change its "move" line, or remove it to see the choices.
       """)
 
-    write_file("town", "{shutdown}\nmove Trash: 2027-08-02 to 2027-08-10")
+    write_file("town", "{three_day_strike}\nmove Trash: 2027-08-02 to 2027-08-10")
     expect run_command("town 2027") == choice_needed("""
       Trash: each pickup has to come before the next, but these wouldn't:
         due Mon Aug 2, 2027, collected Tue Aug 10, 2027
@@ -176,8 +164,7 @@ fn winter_shutdown(last_day: Int) -> Text {
 
 test "a clash that can't reach the year doesn't hold it up" with scenarios {
   with_schedule(winter_shutdown(each(25, 30)), () => {
-    expect run_command("town 2027")
-      == CommandResult { stdout: past_clash_2027.utf8_lossy(), stderr: "" }
+    expect run_command("town 2027") == printed(saved("past-clash-2027.out"))
     expect run_command("town 2026").exit_code == 3
   })
 }
@@ -200,9 +187,7 @@ test "a past clash's move is checked just if it's into the year" with scenarios 
 }
 
 test "a mistake in the schedule is reported with its line" with scenarios {
-  with_schedule("crews work: Mon\nround A: every Tuesday", () => {
-    expect run_command("town 2027") == refusal(1, "line 2: crews don't work on Tuesdays")
-  })
+  expect_mistake("crews work: Mon\nround A: every Tuesday", "line 2: crews don't work on Tuesdays")
 }
 
 test "--holidays lists just the year's, in date order, and warns of nothing" with scenarios {
@@ -223,16 +208,16 @@ test "--holidays lists just the year's, in date order, and warns of nothing" wit
   )
 
   with_schedule(schedule, () => {
-    expect run_command("town {year} --holidays") == CommandResult { stdout, stderr: "" }
+    expect run_command("town {year} --holidays") == printed(stdout)
   })
 }
 
 test "--holidays asks no questions, but reports mistakes and failures" with scenarios {
-  with_schedule("{shutdown}\n{each("", "move Trash: 2027-08-02 to 2027-08-03")}", () => {
+  with_schedule("{three_day_strike}\n{each("", "move Trash: 2027-08-02 to 2027-08-03")}", () => {
     stdout = [2, 3, 4].map(day => "holiday 2027-08-0{day}: the strike\n").join("")
-    expect run_command("town 2027 --holidays") == CommandResult { stdout, stderr: "" }
+    expect run_command("town 2027 --holidays") == printed(stdout)
 
-    write_file("town", "{shutdown}\ncombine Trash: 2030-08-05")
+    write_file("town", "{three_day_strike}\ncombine Trash: 2030-08-05")
     expect run_command("town 2027 --holidays") == refusal(
       1,
       "line 7: this pickup doesn't run into the next one, so there's nothing to choose",

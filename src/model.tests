@@ -3,7 +3,7 @@
 // explanation with a model that calls none of the program's code.
 import time { Date }
 import server/scenarios { run_command, write_file }
-import ./main
+import ./command { with_files }
 import ./printout { read_calendars }
 import ./towns { Answers, Route, Town, new_year, plus, spelled, weekday_name }
 
@@ -138,7 +138,7 @@ fn expected_page(town: Town, route: Route, collected: [Pickup], year: Int) -> Pa
 }
 
 test "two years' printed calendars agree with a model" (town: Town, moves: u8) with scenarios {
-  scenarios.run(main.main, autostart: false, () => {
+  with_files([], () => {
     var schedule = town.schedule(), answers = Answers(), printed = Map<Int, List<Text>>()
     for year in [town.year - 1, town.year] {
       output = print_year(year, edit schedule, edit answers, moves)
@@ -168,7 +168,7 @@ test "two years' printed calendars agree with a model" (town: Town, moves: u8) w
 
 test "answers that a year didn't ask for don't change its calendars" (town: Town, moves: u8)
     with scenarios {
-  scenarios.run(main.main, autostart: false, () => {
+  with_files([], () => {
     for (year, other) in [(town.year, town.year - 1), (town.year - 1, town.year)] {
       var schedule = town.schedule(), answers = Answers()
       calendars = print_year(year, edit schedule, edit answers, moves)
@@ -180,7 +180,7 @@ test "answers that a year didn't ask for don't change its calendars" (town: Town
 
 test "an extra line is accepted just if its day is open and free" (town: Town, moves: u8)
     with scenarios {
-  scenarios.run(main.main, autostart: false, () => {
+  with_files([], () => {
     var schedule = town.schedule(), answers = Answers()
     for year in [town.year - 1, town.year] {
       _ = print_year(year, edit schedule, edit answers, moves)

@@ -1,18 +1,8 @@
 // Runs the real main on schedules whose names aren't quite what the clerk meant.
-import server/scenarios { CommandResult, run_command }
-import ./main
-
-const spaced_2027: [u8] = embed "../test/spaced-2027.out"
+import server/scenarios { run_command }
+import ./command { expect_mistake, printed, saved, with_schedule }
 
 const crews = "crews work: Mon Tue Wed Thu Fri"
-
-fn expect_mistake(schedule: Str, message: Str) {
-  scenarios.run(main.main, autostart: false, files: [("town", schedule.bytes)], () => {
-    for command in ["town 2027", "town 1", "town 2027 --holidays"] {
-      expect run_command(command) == CommandResult { exit_code: 1, stderr: "pickups: {message}\n" }
-    }
-  })
-}
 
 test "a line that's joined onto a name is a mistake" with scenarios {
   expect_mistake(
@@ -63,9 +53,8 @@ test "an extra pickup finds its round, however the name is spaced" with scenario
     holiday 2028-01-01: New Year's Day
     """
 
-  scenarios.run(main.main, autostart: false, files: [("town", schedule.bytes)], () => {
-    expect run_command("town 2027")
-      == CommandResult { stdout: spaced_2027.utf8_lossy(), stderr: "" }
+  with_schedule(schedule, () => {
+    expect run_command("town 2027") == printed(saved("spaced-2027.out"))
   })
 }
 

@@ -1,20 +1,7 @@
 // Runs the real main on schedules whose lists of holidays may be incomplete.
 import time { Date }
-import server/scenarios { CommandResult, run_command }
-import ./main
-
-const maple_falls: [u8] = embed "../examples/maple-falls.txt"
-const reused_2026: [u8] = embed "../test/elm/reused-2026.out"
-const reused_2028: [u8] = embed "../test/elm/reused-2028.out"
-const january_2028: [u8] = embed "../test/elm/january-2028.out"
-const winter_2027: [u8] = embed "../test/elm/winter-2027.out"
-const last_9998: [u8] = embed "../test/elm/last-9998.out"
-
-const elm = "town: Elm\ncrews work: Mon Tue Wed Thu Fri Sat\nweek starts: Sunday"
-
-fn with_schedule(schedule: [u8], scene: fn()) {
-  scenarios.run(main.main, autostart: false, files: [("town", schedule)], scene)
-}
+import server/scenarios { run_command }
+import ./command { elm, maple_falls, printed, saved, with_schedule }
 
 test "the example town is warned about 2028 if it reuses 2027's schedule" with scenarios {
   with_schedule(maple_falls, () => {
@@ -40,15 +27,11 @@ test "a schedule that's reused for the year after or before still gives calendar
     """
 
   with_schedule(schedule, () => {
-    expect run_command("town 2028") == CommandResult {
-      stdout: reused_2028.utf8_lossy(),
-      stderr: only_in(2028, "January") + none_after(2029),
-    }
+    expect run_command("town 2028")
+      == printed(saved("reused-2028.out"), warnings: only_in(2028, "January") + none_after(2029))
 
-    expect run_command("town 2026") == CommandResult {
-      stdout: reused_2026.utf8_lossy(),
-      stderr: none_before(2025) + only_in(2026, "December"),
-    }
+    expect run_command("town 2026")
+      == printed(saved("reused-2026.out"), warnings: none_before(2025) + only_in(2026, "December"))
   })
 }
 
@@ -64,7 +47,7 @@ test "several holidays that are all in January are warned of" with scenarios {
 
   with_schedule(schedule, () => {
     expect run_command("town 2028")
-      == CommandResult { stdout: january_2028.utf8_lossy(), stderr: only_in(2028, "January") }
+      == printed(saved("january-2028.out"), warnings: only_in(2028, "January"))
   })
 }
 
@@ -79,8 +62,7 @@ test "a year with holidays in both January and December isn't warned of" with sc
     """
 
   with_schedule(schedule, () => {
-    expect run_command("town 2027")
-      == CommandResult { stdout: winter_2027.utf8_lossy(), stderr: "" }
+    expect run_command("town 2027") == printed(saved("winter-2027.out"))
   })
 }
 
@@ -94,7 +76,7 @@ test "the last year isn't warned about 9999" with scenarios {
     """
 
   with_schedule(schedule, () => {
-    expect run_command("town 9998") == CommandResult { stdout: last_9998.utf8_lossy(), stderr: "" }
+    expect run_command("town 9998") == printed(saved("last-9998.out"))
   })
 }
 

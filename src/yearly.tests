@@ -1,20 +1,6 @@
 // Runs the real main on schedules whose holidays are given by rule.
-import server/scenarios { CommandResult, run_command, write_file }
-import ./main
-
-const federal_2028: [u8] = embed "../test/elm/federal-2028.out"
-const boxing_2033: [u8] = embed "../test/elm/boxing-2033.out"
-const shutdown_2027: [u8] = embed "../test/elm/shutdown-2027.out"
-
-const elm = "town: Elm\ncrews work: Mon Tue Wed Thu Fri Sat\nweek starts: Sunday"
-
-fn with_schedule(schedule: [u8], scene: fn()) {
-  scenarios.run(main.main, autostart: false, files: [("town", schedule)], scene)
-}
-
-fn printed(output: [u8]) -> CommandResult {
-  CommandResult { stdout: output.utf8_lossy(), stderr: "" }
-}
+import server/scenarios { run_command, write_file }
+import ./command { elm, expect_mistake, printed, saved, with_schedule }
 
 test "one schedule gives one year's list, and the next year's calendar" with scenarios {
   schedule = """
@@ -33,7 +19,7 @@ test "one schedule gives one year's list, and the next year's calendar" with sce
     """
 
   with_schedule(schedule, () => {
-    expect run_command("town 2028") == printed(federal_2028)
+    expect run_command("town 2028") == printed(saved("federal-2028.out"))
     expect run_command("town 2027 --holidays") == printed("""
       holiday 2027-01-01: New Year's Day
       holiday 2027-01-18: Martin Luther King Jr. Day
@@ -89,7 +75,9 @@ test "an observed day delays a pickup, and is named in its explanation" with sce
     holiday 1 day after every Easter: Easter Monday
     """
 
-  with_schedule(schedule, () => { expect run_command("town 2033") == printed(boxing_2033) })
+  with_schedule(schedule, () => {
+    expect run_command("town 2033") == printed(saved("boxing-2033.out"))
+  })
 }
 
 test "a yearly shutdown needs a choice for each year that's printed" with scenarios {
@@ -107,7 +95,7 @@ test "a yearly shutdown needs a choice for each year that's printed" with scenar
     """
 
   with_schedule("{schedule}\ncombine North trash: 2040-08-06", () => {
-    expect run_command("town 2027") == printed(shutdown_2027)
+    expect run_command("town 2027") == printed(saved("shutdown-2027.out"))
 
     write_file("town", schedule)
     result = run_command("town 2028")
@@ -130,10 +118,5 @@ test "a mistake among the rules is reported with its line, whatever the year" wi
     ),
   )
 
-  with_schedule("{elm}\nround South trash: every Friday\n{first}\n{second}", () => {
-    for command in ["town 2027", "town 1", "town 9998 --holidays"] {
-      expect run_command(command)
-        == CommandResult { exit_code: 1, stderr: "pickups: line 6: {message}\n" }
-    }
-  })
+  expect_mistake("{elm}\nround South trash: every Friday\n{first}\n{second}", "line 6: {message}")
 }

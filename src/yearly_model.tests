@@ -2,7 +2,7 @@
 // model asks of each date whether a rule falls on it, and calls none of the program's code.
 import time { Date }
 import server/scenarios { run_command, write_file }
-import ./main
+import ./command { with_schedule }
 import ./towns { new_year, plus, weekday_name }
 
 type Year = Int where 1 <= it <= 9998
@@ -144,8 +144,7 @@ const rounds = """
 
 test "the list of holidays agrees with a model" (town: Town) with scenarios {
   (lines, list) = town.lines_and_list()
-  scenarios.run(main.main, autostart: false, () => {
-    write_file("town", "{rounds}\n{lines}")
+  with_schedule("{rounds}\n{lines}", () => {
     result = run_command("town {town.year} --holidays")
     expect result.exit_code == 0 and result.stdout == list and result.stderr == ""
   })
@@ -154,15 +153,14 @@ test "the list of holidays agrees with a model" (town: Town) with scenarios {
 // So few rules can't make a run of clashes that's a year long, so three years' lists are enough.
 test "rules give the same results as their lists do" (town: Town) with scenarios {
   (lines, _) = town.lines_and_list()
-  scenarios.run(main.main, autostart: false, () => {
-    write_file("rules", "{rounds}\n{lines}")
+  with_schedule("{rounds}\n{lines}", () => {
     var lists = ""
     for year in max(town.year - 1, 1)..=min(town.year + 1, 9998) {
-      lists += run_command("rules {year} --holidays").stdout
+      lists += run_command("town {year} --holidays").stdout
     }
 
     write_file("lists", "{rounds}\n{lists}")
-    result = run_command("rules {town.year}")
+    result = run_command("town {town.year}")
     expect result.exit_code is 0 | 3 and result == run_command("lists {town.year}")
   })
 }

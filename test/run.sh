@@ -20,7 +20,7 @@ expect_text() {
 }
 
 expect_exit 0 "$PROGRAM" "$project/examples/maple-falls.txt" 2027
-diff "$project/test/maple-falls-2027.out" out
+diff "$project/test/expected/maple-falls-2027.out" out
 
 expect_exit 2 "$PROGRAM" missing 2027
 expect_text err 'no such file or folder'
