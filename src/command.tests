@@ -9,6 +9,16 @@ pub const maple_falls: [u8] = embed "../examples/maple-falls.txt"
 // The three lines that many schedules start with. They give no round or holiday.
 pub const elm = "town: Elm\ncrews work: Mon Tue Wed Thu Fri Sat\nweek starts: Sunday"
 
+// The trash that's due on August 2 runs into the next pickup. The paper is only delayed.
+pub const three_day_strike = """
+  crews work: Mon Tue Wed
+  round Trash: every Monday
+  round Paper: every other Monday including 2027-08-02
+  holiday 2027-08-02: the strike
+  holiday 2027-08-03: the strike
+  holiday 2027-08-04: the strike
+  """
+
 // Runs a test's commands on a machine that has these files, each a path and its contents.
 pub fn with_files(files: [(Str, [u8])], scene: fn()) {
   scenarios.run(main.main, autostart: false, files: files, scene)

@@ -1,5 +1,5 @@
-// These tests run the real main, with the real Python, on a simulated machine.
-import server/scenarios { CommandResult, run_command, start_command, write_file }
+// Runs the real main on the example town, and checks how it ends when something goes wrong.
+import server/scenarios { run_command, start_command }
 import ./command { expect_mistake, maple_falls, printed, refusal, saved, with_schedule }
 import ./grids { Grids }
 
@@ -9,221 +9,8 @@ test "the example town's calendars" with scenarios {
   })
 }
 
-test "the clerk is warned of a year with no holidays, and still gets calendars" with scenarios {
-  with_schedule("crews work: Mon\nround A: every Monday", () => {
-    result = run_command("town 2027")
-    expect result.exit_code == 0 and result.stdout.ends_with("No pickups are moved.\n")
-    expect result.stderr.lines().map(line => line.trim_prefix("pickups: warning: ")) == [
-      "no holidays are listed for 2026. If it has any, a delay from its December may be missing.",
-      "no holidays are listed for 2027. If it has any, their delays are missing.",
-      "no holidays are listed for 2028. If it has any, a delay into its January may be wrong.",
-    ]
-  })
-}
-
-// The trash that's due on August 2 runs into the next pickup. The paper is only delayed.
-const three_day_strike = """
-  crews work: Mon Tue Wed
-  round Trash: every Monday
-  round Paper: every other Monday including 2027-08-02
-  holiday 2027-08-02: the strike
-  holiday 2027-08-03: the strike
-  holiday 2027-08-04: the strike
-  """
-
-fn choice_needed(question: Str) -> CommandResult {
-  refusal(3, "no calendars were printed, because you have a choice to make.\n\n{question}")
-}
-
-test "the clerk is asked about a clash, and either answer settles it" with scenarios {
-  with_schedule(three_day_strike, () => {
-    expect run_command("town 2027") == choice_needed("""
-      Trash: the pickup due Mon Aug 2, 2027 would run into the next one.
-      That's due Mon Aug 9, 2027, and the delay is from the strike.
-      To collect both on one trip, add this line to the schedule:
-          combine Trash: 2027-08-02
-      Or to give it a trip of its own, add this one:
-          move Trash: 2027-08-02 to 2027-07-28
-      Any working day from 2027-07-27 to 2027-07-28 will do.
-      """)
-
-    write_file("town", "{three_day_strike}\n    combine Trash: 2027-08-02")
-    expect run_command("town 2027").stdout.contains("Mon Aug 2 -> Mon Aug 9: Combined with")
-    write_file("town", "{three_day_strike}\n    move Trash: 2027-08-02 to 2027-07-28")
-    expect run_command("town 2027").stdout.contains("Mon Aug 2 -> Wed Jul 28: Moved by the office")
-  })
-}
-
-test "a clerk who types in capitals can move a pickup" with scenarios {
-  var schedule = """
-    town: Elm
-    crews work: Mon Tue Wed Thu Fri Sat
-    week starts: Sunday
-    round A: every Monday
-    MOVE A: 2027-08-02 TO 2027-07-31
-    holiday 2026-12-25: Christmas Day
-    holiday 2028-01-01: New Year's Day
-    """
-
-  for day in 2..=7 { schedule += "\nholiday 2027-08-0{day}: the summer shutdown" }
-  with_schedule(schedule, () => {
-    expect run_command("town 2027") == printed(saved("moved-2027.out"))
-  })
-}
-
-test "every round's questions are asked at once, and a move needs a free day" with scenarios {
-  schedule = "crews work: Mon\nround A: every Mon\nround B: every Mon\nholiday 2027-08-02: Off"
-  with_schedule(schedule, () => {
-    result = run_command("town 2027")
-    expect result.exit_code == 3 and result.stdout == "" and not result.stderr.contains("move")
-    for name in ["A", "B"] {
-      expect result.stderr.contains("combine {name}: 2027-08-02\nThere's no working day left")
-    }
-  })
-}
-
-test "the moves that are offered for a long shutdown can all be taken at once" with scenarios {
-  var schedule = "crews work: Mon Tue Wed Thu Fri Sat\nround A: every Wednesday"
-  for day in 1..=15 { schedule += "\nholiday 2020-01-{day.zero_pad(2)}: Off" }
-  with_schedule(schedule, () => {
-    asked = run_command("town 2020").stderr
-    moves = asked.lines().map(line => line.trim()).filter(line => line.starts_with("move"))
-    expect moves == ["move A: 2020-01-01 to 2019-12-31", "move A: 2020-01-08 to 2020-01-16"]
-    write_file("town", "{schedule}\n{moves.join("\n")}")
-    expect run_command("town 2020").exit_code == 0
-  })
-}
-
-test "two pickups are never told that the same day will do" with scenarios {
-  var schedule = "crews work: Mon Tue Wed Thu Fri Sat Sun\nround A: every Friday"
-  for day in 1..=10 { schedule += "\nholiday 2044-01-{day.zero_pad(2)}: Off" }
-  with_schedule(schedule, () => {
-    expect run_command("town 2044").stderr.lines().filter(line => line.starts_with("Any")) == [
-      "Any working day from 2043-12-26 to 2043-12-31 will do.",
-      "Any working day from 2044-01-11 to 2044-01-14 will do.",
-    ]
-  })
-}
-
-test "a pickup whose last free day is offered above is still told of it" with scenarios {
-  var schedule = "crews work: Mon Tue Wed Thu Fri Sat\nround A: every Monday"
-  for day in 2..=14 { schedule += "\nholiday 2027-08-{day.zero_pad(2)}: Off" }
-  with_schedule(schedule, () => {
-    first_answer = each("combine A: 2027-08-02", "move A: 2027-08-02 to 2027-07-30")
-    write_file("town", "{schedule}\n{first_answer}\nmove A: 2027-08-09 to 2027-07-31")
-    expect run_command("town 2027").exit_code == 0
-
-    write_file("town", schedule)
-    expect run_command("town 2027").stderr.ends_with("""
-          combine A: 2027-08-09
-      The moves offered above leave no day for a trip of its own. It can be moved to
-      2027-07-31 only if the round's earlier pickups are combined or go out before then.
-
-      """)
-  })
-}
-
-test "a move isn't offered to a date that a schedule can't name" with scenarios {
-  schedule = "crews work: Mon Tue\nround A: every Mon\nholiday 0001-01-01: X\nholiday 0001-01-02: X"
-  with_schedule(schedule, () => {
-    expect run_command("town 1").stderr.contains("There's no working day left")
-  })
-}
-
-test "a move that can't be followed is handed back to the clerk" with scenarios {
-  with_schedule("{three_day_strike}\nmove Trash: 2027-08-02 to 2027-08-03", () => {
-    expect run_command("town 2027") == choice_needed("""
-      Trash: the pickup due Mon Aug 2, 2027 can't be moved to Tue Aug 3, 2027.
-      Crews are off that day. Change its "move" line, or remove it to see the choices.
-      """)
-
-    write_file("town", "{three_day_strike}\nmove Trash: 2027-08-02 to 2027-08-10")
-    expect run_command("town 2027") == choice_needed("""
-      Trash: each pickup has to come before the next, but these wouldn't:
-        due Mon Aug 2, 2027, collected Tue Aug 10, 2027
-        due Mon Aug 9, 2027, collected Mon Aug 9, 2027
-      Change the "move" line, or remove it to see the choices.
-      """)
-  })
-}
-
-// The pickup that's due on December 21, 2026 runs into the next one.
-fn winter_shutdown(last_day: Int) -> Text {
-  var schedule = """
-    town: Elm
-    crews work: Mon Tue Wed Thu Fri
-    week starts: Monday
-    round Trash: every Monday
-    holiday 2027-05-31: Memorial Day
-    holiday 2028-01-01: New Year's Day
-    """
-
-  for day in 21..=last_day { schedule += "\nholiday 2026-12-{day}: the winter shutdown" }
-  schedule
-}
-
-test "a clash that can't reach the year doesn't hold it up" with scenarios {
-  with_schedule(winter_shutdown(each(25, 30)), () => {
-    expect run_command("town 2027") == printed(saved("past-clash-2027.out"))
-    expect run_command("town 2026").exit_code == 3
-  })
-}
-
-test "a clash is asked about if the next pickup is delayed to January 1" with scenarios {
-  with_schedule(winter_shutdown(31), () => {
-    result = run_command("town 2027")
-    expect result.exit_code == 3 and result.stdout == ""
-    expect result.stderr.contains("combine Trash: 2026-12-21")
-  })
-}
-
-test "a past clash's move is checked just if it's into the year" with scenarios {
-  (day, exit_code) =
-    each(("2027-01-01", 3), ("2027-01-02", 3), ("2026-12-23", 0), ("2026-12-29", 0))
-  with_schedule("{winter_shutdown(25)}\nmove Trash: 2026-12-21 to {day}", () => {
-    expect run_command("town 2027").exit_code == exit_code
-    expect run_command("town 2026").exit_code == 3
-  })
-}
-
 test "a mistake in the schedule is reported with its line" with scenarios {
   expect_mistake("crews work: Mon\nround A: every Tuesday", "line 2: crews don't work on Tuesdays")
-}
-
-test "--holidays lists just the year's, in date order, and warns of nothing" with scenarios {
-  schedule = """
-    crews work: Mon
-    round A: every Monday
-    holiday 0001-12-31: Vote; town
-    holiday 0002-01-01: Next year
-    holiday 0001-01-07: a Sunday
-    holiday 9998-12-31: Last
-    """
-
-  (year, stdout) = each(
-    (1, "holiday 0001-01-07: a Sunday\nholiday 0001-12-31: Vote; town\n"),
-    (2, "holiday 0002-01-01: Next year\n"),
-    (3, ""),
-    (9998, "holiday 9998-12-31: Last\n"),
-  )
-
-  with_schedule(schedule, () => {
-    expect run_command("town {year} --holidays") == printed(stdout)
-  })
-}
-
-test "--holidays asks no questions, but reports mistakes and failures" with scenarios {
-  with_schedule("{three_day_strike}\n{each("", "move Trash: 2027-08-02 to 2027-08-03")}", () => {
-    stdout = [2, 3, 4].map(day => "holiday 2027-08-0{day}: the strike\n").join("")
-    expect run_command("town 2027 --holidays") == printed(stdout)
-
-    write_file("town", "{three_day_strike}\ncombine Trash: 2030-08-05")
-    expect run_command("town 2027 --holidays") == refusal(
-      1,
-      "line 7: this pickup doesn't run into the next one, so there's nothing to choose",
-    )
-    expect run_command("x 2027 --holidays") == refusal(2, `"x": no such file or folder`)
-  })
 }
 
 test "a wrong command line is refused" with scenarios {

@@ -3,6 +3,18 @@ import time { Date }
 import server/scenarios { run_command }
 import ./command { elm, maple_falls, printed, saved, with_schedule }
 
+test "the clerk is warned of a year with no holidays, and still gets calendars" with scenarios {
+  with_schedule("crews work: Mon\nround A: every Monday", () => {
+    result = run_command("town 2027")
+    expect result.exit_code == 0 and result.stdout.ends_with("No pickups are moved.\n")
+    expect result.stderr.lines().map(line => line.trim_prefix("pickups: warning: ")) == [
+      "no holidays are listed for 2026. If it has any, a delay from its December may be missing.",
+      "no holidays are listed for 2027. If it has any, their delays are missing.",
+      "no holidays are listed for 2028. If it has any, a delay into its January may be wrong.",
+    ]
+  })
+}
+
 test "the example town is warned about 2028 if it reuses 2027's schedule" with scenarios {
   with_schedule(maple_falls, () => {
     result = run_command("town 2028")
