@@ -95,6 +95,18 @@ test "an extra pickup can't be on a day off" with scenarios {
   expect_mistake("extra North recycling: {date}\n{elm_recycling}", "line 1: {message}")
 }
 
+test "a mistake in an extra line is reported before one in an earlier choice" with scenarios {
+  schedule = """
+    crews work: Mon Tue Wed Thu Fri
+    round Trash: every Monday
+    combine Trash: 2027-03-01
+    extra Trash: 2027-04-17
+    holiday every December 25: Christmas Day
+    """
+
+  expect_mistake(schedule, "line 4: crews don't work on Saturdays")
+}
+
 test "an extra pickup can be on a day that an exception frees" with scenarios {
   with_schedule(
     "{elm_recycling}\nextra North recycling: 2027-12-25\nno holiday: 2027-12-25",

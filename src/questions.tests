@@ -25,18 +25,50 @@ test "the clerk is asked about a clash, and either answer settles it" with scena
   })
 }
 
+// In Elm, a weekly pickup that's due on August 2, 2027 runs into the next one.
+const summer_shutdown = """
+  holiday 2027-08-02: the summer shutdown
+  holiday 2027-08-03: the summer shutdown
+  holiday 2027-08-04: the summer shutdown
+  holiday 2027-08-05: the summer shutdown
+  holiday 2027-08-06: the summer shutdown
+  holiday 2027-08-07: the summer shutdown
+  """
+
 test "a clerk who types in capitals can move a pickup" with scenarios {
-  var schedule = """
+  schedule = """
     {elm}
     round A: every Monday
     MOVE A: 2027-08-02 TO 2027-07-31
     holiday 2026-12-25: Christmas Day
     holiday 2028-01-01: New Year's Day
+    {summer_shutdown}
     """
 
-  for day in 2..=7 { schedule += "\nholiday 2027-08-0{day}: the summer shutdown" }
   with_schedule(schedule, () => {
     expect run_command("town 2027") == printed(saved("moved-2027.out"))
+  })
+}
+
+test "a move past the next pickup is refused, though crews are out that day" with scenarios {
+  move_line = "move Trash: 2027-08-02 to 2027-08-10"
+  with_schedule("{elm}\nround Trash: every Monday\n{move_line}\n{summer_shutdown}", () => {
+    result = run_command("town 2027")
+    expect result.exit_code == 3 and result.stdout == ""
+    expect result.stderr.contains("due Mon Aug 2, 2027, collected Tue Aug 10, 2027")
+  })
+}
+
+test "an extra pickup's day isn't offered, and a move to it stops other years too" with scenarios {
+  schedule = "{elm}\nround Trash: every Monday\nextra Trash: 2027-07-31\n{summer_shutdown}"
+  with_schedule(schedule, () => {
+    result = run_command("town 2027")
+    expect result.exit_code == 3 and result.stdout == ""
+    expect result.stderr.contains("move Trash: 2027-08-02 to 2027-07-30")
+
+    write_file("town", "{schedule}\nmove Trash: 2027-08-02 to 2027-07-31")
+    expect run_command("town 2030 --holidays")
+      == refusal(1, "line 5: line 12 already moves one of this round's pickups to this date")
   })
 }
 
@@ -95,7 +127,9 @@ test "a pickup whose last free day is offered above is still told of it" with sc
 test "a move isn't offered to a date that a schedule can't name" with scenarios {
   schedule = "crews work: Mon Tue\nround A: every Mon\nholiday 0001-01-01: X\nholiday 0001-01-02: X"
   with_schedule(schedule, () => {
-    expect run_command("town 1").stderr.contains("There's no working day left")
+    result = run_command("town 1")
+    expect result.exit_code == 3 and result.stdout == ""
+    expect result.stderr.contains("There's no working day left")
   })
 }
 
@@ -152,5 +186,27 @@ test "a past clash's move is checked just if it's into the year" with scenarios 
   with_schedule("{winter_shutdown(25)}\nmove Trash: 2026-12-21 to {day}", () => {
     expect run_command("town 2027").exit_code == exit_code
     expect run_command("town 2026").exit_code == 3
+  })
+}
+
+test "pickups that are combined across New Year name the trip that collects them" with scenarios {
+  var schedule = """
+    town: Elm
+    crews work: Mon Tue Wed Thu Fri
+    week starts: Sunday
+    round Trash: every Monday
+    combine Trash: 2027-12-20
+    combine Trash: 2027-12-27
+    holiday 2026-12-25: Christmas Day
+    holiday 2027-05-31: Memorial Day
+    holiday 2028-01-03: New Year's Day (observed)
+    """
+
+  for day in [20, 21, 22, 23, 24, 27, 28, 29, 30, 31] {
+    schedule += "\nholiday 2027-12-{day}: the winter shutdown"
+  }
+
+  with_schedule(schedule, () => {
+    expect run_command("town 2027") == printed(saved("combined-2027.out"))
   })
 }

@@ -143,6 +143,46 @@ test "a line that doesn't fit with the others is refused" {
   expect Schedule.parse("{one_clash}\n{line}") fails Mistake { line_number: 4, message }
 }
 
+test "of two mistakes, the one that an earlier pass finds is reported, wherever its line is" {
+  in_order_of_passes = [
+    ("holiday 2027-01-19:", "the holiday needs a name"),
+    ("no holiday: 2027-07-05", "no rule gives a holiday on this date"),
+    ("round Glass: every Sunday", "crews don't work on Sundays"),
+    ("extra Trash: 2027-01-19", "crews don't work on Tuesdays"),
+    ("combine Paper: 2027-01-18", "there's no round named Paper"),
+  ]
+
+  for at, (line, message) in in_order_of_passes {
+    for (other, _) in in_order_of_passes[at + 1..] {
+      expect Schedule.parse("{one_clash}\n{line}\n{other}") fails Mistake {
+        line_number: 4,
+        message,
+      }
+
+      expect Schedule.parse("{one_clash}\n{other}\n{line}") fails Mistake {
+        line_number: 5,
+        message,
+      }
+    }
+  }
+}
+
+test "a missing line is reported after one that can't be read, and before any other mistake" {
+  expect Schedule.parse("town:") fails Mistake { line_number: 1, .. }
+  expect Schedule.parse("no holiday: 2027-07-05") fails missing(
+    "crews work: Mon Tue Wed Thu Fri Sat"
+  )
+}
+
+test "a move that settles no clash is the mistake, even if it's to an extra pickup's day" {
+  expect Schedule.parse("""
+    crews work: Mon Tue
+    round Trash: every Monday
+    extra Trash: 2027-01-19
+    move Trash: 2027-01-18 to 2027-01-19
+    """) fails Mistake { line_number: 4, .. }
+}
+
 test "a pickup can't have two choices" {
   expect Schedule.parse(
     "{one_clash}\ncombine Trash: 2027-01-18\nmove Trash: 2027-01-18 to 2027-01-11"

@@ -10,6 +10,25 @@ test "explanations that don't fit go on a page that names their round" with scen
   })
 }
 
+test "a list of extra pickups goes on under its heading on the next page" with scenarios {
+  var schedule = """
+    crews work: Mon Tue Wed Thu Fri Sat
+    week starts: Saturday
+    round Yard waste: every other Wednesday including 2027-01-06
+    holiday 2026-12-25: Christmas Day
+    holiday 2027-05-31: Memorial Day
+    holiday 2028-01-01: New Year's Day
+    """
+
+  for date in ["10-02", "10-09", "10-16", "10-23", "10-30", "11-06", "11-13", "11-20", "11-27"] {
+    schedule += "\nextra Yard waste: 2027-{date}"
+  }
+
+  with_schedule(schedule, () => {
+    expect run_command("town 2027") == printed(saved("yard-waste-2027.out"))
+  })
+}
+
 // Prints a Monday round that has an explanation of each of these lengths, in lines, and this many
 // extra pickups. Its pages have to give each of them once, in order.
 fn check_pages(year: Int, has_town: Bool, lengths: [Int], extra_count: Int) {

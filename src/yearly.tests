@@ -62,6 +62,20 @@ test "a list with free weekdays, a dated line and an exception" with scenarios {
   })
 }
 
+test "the last year's list has a day that a rule brings in from 9999" with scenarios {
+  schedule = """
+    crews work: Mon Tue Wed Thu Fri
+    round Trash: every Monday
+    holiday 1 day before every January 1: New Year's Eve
+    holiday every January 1: New Year's Day
+    """
+
+  with_schedule(schedule, () => {
+    expect run_command("town 9998 --holidays")
+      == printed("holiday 9998-01-01: New Year's Day\nholiday 9998-12-31: New Year's Eve\n")
+  })
+}
+
 test "an observed day delays a pickup, and is named in its explanation" with scenarios {
   schedule = """
     town: Elm
