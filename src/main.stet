@@ -6,9 +6,10 @@ import io
 import time
 import ./days { YearNumber, date_of }
 import ./questions
-import ./schedule { Schedule, Warning }
+import ./schedule { Schedule }
 import ./sheet { Sheet }
 import ./text_layout
+import ./warnings { Warning, lists_only, warnings_for }
 import ./year { BrokenGrid, Year }
 
 // Prints a year's calendar for each trash or recycling round, with holiday delays.
@@ -106,7 +107,7 @@ fn run(options: Options) {
   // If the year's holidays may be left over from another's schedule, the clerk is warned first.
   claim before io.with_stdout(_) {
     options.holidays or any read_schedule(_) returned listed {
-      if listed.lists_only(options.year, 1) or listed.lists_only(options.year, 12) {
+      if lists_only(listed, options.year, 1) or lists_only(listed, options.year, 12) {
         any warn(warning, _) returned _ { warning.year == options.year }
       }
     }
@@ -129,7 +130,7 @@ fn run(options: Options) {
 
   year = load_year(options.year, schedule)
   sheets = make_sheets(schedule, year)
-  warnings = schedule.warnings(year.number)
+  warnings = warnings_for(schedule, year.number)
   for at, warning in warnings {
     invariant every done in warnings[..at] { warn(done, _) returned _ }
 
