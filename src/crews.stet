@@ -1,5 +1,5 @@
 // When the crews work, and how holidays delay them.
-import ./days { Day, Weekday, on_or_before, weekday_of }
+import ./days { Day, Weekday, days_since, on_or_before, weekday_number, weekday_of }
 
 pub data Crews {
   workdays: Set<Weekday>,  // These include any spare day that's only used to catch up.
@@ -9,7 +9,7 @@ pub data Crews {
 
 // Whether crews can work on this day when it isn't a holiday.
 pub spec fn Crews.work_on(self, day: Day) -> Bool {
-  @workdays.has(Weekday.all[(day + 3).floor_mod(7)])
+  @workdays.has(Weekday.all[weekday_number(day)])
 }
 
 pub spec fn Crews.can_collect_on(self, day: Day) -> Bool {
@@ -45,9 +45,7 @@ pub spec fn Crews.open_days_in(self, from: Day, to: Day) -> Int {
   if to <= from { 0 } else { @open_days_in(from, to - 1) + Int(@can_collect_on(to - 1)) }
 }
 
-pub spec fn Crews.first_of_week(self, day: Day) -> Day {
-  day - (day + 3 - Int(@week_start)).floor_mod(7)
-}
+pub spec fn Crews.first_of_week(self, day: Day) -> Day { day - days_since(@week_start, day) }
 
 // The work of a week's nth workday is done on the nth open day, counting from the week's start.
 pub spec fn Crews.reach_on(self, due: Day, day: Day) -> Bool {

@@ -1,7 +1,9 @@
 // Holidays that are given by a yearly rule, and the days that they come to.
 import time
-import ./days { Day, Weekday, first_of_month, on_or_before, weekday_of }
-import ./year { first_of }
+import ./days {
+  Day, Weekday, can_be_listed, first_of, first_of_month, is_listable, on_or_before, weekday_number,
+  weekday_of,
+}
 
 // Which of a month's Mondays, say, is meant.
 pub type Ordinal = first | second | third | fourth | last
@@ -70,11 +72,11 @@ fn Rule.observed_name(self) -> Text { "{@name} (observed)" }
 
 // Whether a holiday that's on `day` may be observed on `second`. Monday is 0.
 spec fn is_observed_on(observance: Observance, day: Day, second: Day) -> Bool {
-  weekday = (day + 3).floor_mod(7)
+  weekday = weekday_number(day)
   match observance {
     :nearest_weekday => weekday == 5 and second == day - 1 or weekday == 6 and second == day + 1
     :monday_if_sunday => weekday == 6 and second == day + 1
-    :next_free_weekday => weekday >= 5 and day < second < day + 7 and (second + 3).floor_mod(7) < 5
+    :next_free_weekday => weekday >= 5 and day < second < day + 7 and weekday_number(second) < 5
   }
 }
 
@@ -112,11 +114,6 @@ fn observed_day(observance: Observance, day: Day, holidays: Map<Day, Text>) -> D
   }
 }
 
-const listable_start = first_of_month(1, 1)
-const listable_end = first_of_month(9999, 1)
-
-spec fn is_listable(day: Day) -> Bool { first_of(1, 1) <= day < first_of(9999, 1) }
-
 // A day keeps the first name that it's given.
 fn add_day(edit holidays: Map<Day, Text>, day: Day, name: Str) {
   claim every other: Day {
@@ -125,7 +122,7 @@ fn add_day(edit holidays: Map<Day, Text>, day: Day, name: Str) {
 
   claim every other, kept in old holidays { holidays.get(other) == kept }
 
-  if listable_start <= day < listable_end and not holidays.has(day) { holidays[day] = name }
+  if can_be_listed(day) and not holidays.has(day) { holidays[day] = name }
 }
 
 // Adds the rules' days to the dated holidays. It adds every year's, since a choice or a run of

@@ -1,7 +1,7 @@
 // Reads one line of the clerk's schedule. README.md describes the format.
 import time
 import unicode
-import ./days { Day, Weekday, YearNumber, on_or_before, weekday_of }
+import ./days { Day, Weekday, can_be_listed, on_or_before, weekday_of }
 import ./holidays { Anchor, MonthDay, Observance, Ordinal, Rule, Shift }
 import ./rounds { Choice, Round }
 
@@ -98,8 +98,9 @@ fn parse_final_name(text: Str, owner: Str) -> Text {
 
 fn parse_day(word: Str) -> Day {
   date = time.Date.parse(word) else fail expected("a real date such as 2027-01-31, not \"{word}\"")
-  if YearNumber.of(date.year) is none { fail expected("a year from 1 to 9998, not {date.year}") }
-  date.day_number()
+  day = date.day_number()
+  if not can_be_listed(day) { fail expected("a year from 1 to 9998, not {date.year}") }
+  day
 }
 
 fn parse_weekday(word: Str) -> Weekday {

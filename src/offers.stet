@@ -2,10 +2,9 @@
 part proofs/offers
 
 import ./crews { Crews }
-import ./days { Day, YearNumber, date_of }
+import ./days { Day, can_be_listed, is_listable }
 import ./plan { Problem, Span, trips_around }
 import ./rounds { Round }
-import ./year { first_of }
 
 // Any open day from `first` to `last` would do for a trip, unless the round has an extra pickup on
 // it. `nearest` is the one to suggest.
@@ -97,8 +96,8 @@ spec fn is_out_of_turn(crews: Crews, round: Round, due: Day, day: Day) -> Bool {
 
 // Whether every working day that a schedule can name would be refused for this pickup.
 spec fn has_no_day(crews: Crews, round: Round, due: Day) -> Bool {
-  every day in first_of(1, 1)..first_of(9999, 1) {
-    if crews.can_collect_on(day) {
+  every day: Day {
+    if is_listable(day) and crews.can_collect_on(day) {
       round.extras.has(day) or is_out_of_turn(crews, round, due, day)
     }
   }
@@ -171,7 +170,7 @@ fn free_days(crews: Crews, round: Round, before: Day, after: Day) -> List<Day> {
   var free = List<Day>()
   for day in before + 1..after {
     if round.extras.has(day) { continue }
-    if crews.is_open(day) and YearNumber.of(date_of(day).year) is not none { free.push(day) }
+    if crews.is_open(day) and can_be_listed(day) { free.push(day) }
   }
 
   free

@@ -1,11 +1,10 @@
 // The clerk's schedule: its lines, in any order, put together and checked against one another.
 import unicode
 import ./crews { Crews }
-import ./days { Day, Weekday, YearNumber, date_of, first_of_month, weekday_of }
+import ./days { Day, Weekday, YearNumber, date_of, first_of, first_of_month, weekday_of }
 import ./holidays { Anchor, Rule, Shift, add_rule_days }
 import ./lines
 import ./rounds { Choice, Round }
-import ./year { first_of }
 
 pub data Schedule { town: Text?, crews: Crews, rounds: List<Round> }
 

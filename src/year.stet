@@ -1,7 +1,9 @@
 // A year of month grids. Nothing can be proved about the Python that makes them, so they're checked
 // here, and the claims say what's true of any Year that passes.
 import time
-import ./days { Day, Weekday, YearNumber, on_or_before, weekday_of }
+import ./days {
+  Day, Weekday, YearNumber, days_since, first_of, first_of_month, on_or_before, weekday_of,
+}
 import ./grids { Cell, Grid, Grids }
 import ./plan { Span }
 
@@ -25,15 +27,10 @@ pub type Year {
     @months[at].first == @months[at - 1].first + @months[at - 1].length
   }
 
-// The day count of a month's 1st, by the standard library's definition of the calendar.
-pub spec fn first_of(year: Int, month: Int) -> Int {
-  time.day_number(year, month, 1) - time.day_number(1970, 1, 1)
-}
-
 // Read like a book, the grid has blanks up to the weekday of `first`, then each date from 1 to
 // `length`, and then blanks to the end of that week. Its columns run on from `week_start`.
 spec fn shows_days(grid: Grid, first: Day, length: Int, week_start: Weekday) -> Bool {
-  blanks = (first + 3 - Int(week_start)).floor_mod(7)
+  blanks = days_since(week_start, first)
   7 * (grid.weeks.size - 1) < blanks + length <= 7 * grid.weeks.size
     and (every week in grid.weeks { week.size == 7 })
     and every row, week in grid.weeks {
@@ -80,9 +77,7 @@ fn Year.checked(number: YearNumber, week_start: Weekday, grids: [Grid]) -> Year 
 
   claim if succeeds { result.number == number and result.week_start == week_start }
 
-  new_year = time.Date.of(number, 1, 1) else panic("every year has a January 1")
-  var months = List<Month>(), first: Day = new_year.day_number()
-  proof time.day_number_matches_epoch_day(new_year)
+  var months = List<Month>(), first = first_of_month(number, 1)
   for at in 0..12 {
     invariant at <= grids.size and months.size == at
     invariant first == first_of(number, at + 1)
@@ -165,7 +160,7 @@ pub proof fn each_date_is_shown_once(year: Year, date: time.Date) {
   time.day_number_matches_epoch_day(date)
   prove time.epoch_day(date) == month.first + date.day - 1
   prove shows_days(month.grid, month.first, month.length, year.week_start)
-  spec place = (month.first + 3 - Int(year.week_start)).floor_mod(7) + date.day - 1
+  spec place = days_since(year.week_start, month.first) + date.day - 1
   prove weeks[place / 7][place % 7].day == date.day
 }
 

@@ -42,9 +42,7 @@ spec fn are_free_days(crews: Crews, round: Round, before: Day, after: Day, free:
       before < day < after and crews.can_collect_on(day) and not round.extras.has(day)
     })
     and every day in before + 1..after {
-      if crews.can_collect_on(day) and first_of(1, 1) <= day < first_of(9999, 1) {
-        round.extras.has(day) or free.has(day)
-      }
+      if crews.can_collect_on(day) and is_listable(day) { round.extras.has(day) or free.has(day) }
     }
 }
 
