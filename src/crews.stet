@@ -1,4 +1,6 @@
 // When the crews work, and how holidays delay them.
+part proofs/crews
+
 import ./days { Day, Weekday, days_since, on_or_before, weekday_number, weekday_of }
 
 pub data Crews {
@@ -115,29 +117,4 @@ pub proof fn week_keeps_its_order(crews: Crews, earlier: Day, later: Day, limit:
   claim if crews.catch_up_day(later, limit) is some(second) {
     crews.catch_up_day(earlier, limit) is some(first) and first < second
   }
-}
-
-proof fn counts_grow(crews: Crews, from: Day, middle: Day, to: Day) {
-  decreases to - middle
-  claim if middle <= to {
-    crews.workdays_in(from, middle) <= crews.workdays_in(from, to)
-  }
-
-  claim if middle <= to {
-    crews.open_days_in(from, middle) <= crews.open_days_in(from, to)
-  }
-
-  if middle < to { counts_grow(crews, from, middle, to - 1) }
-}
-
-// If the crews reach a pickup before `limit`, there's a day on which they do.
-pub proof fn is_reached_on_a_day(crews: Crews, due: Day, limit: Day) {
-  require due <= limit
-
-  decreases limit - due
-  claim if crews.reach_before(due, limit) {
-    any day in due..limit { crews.reach_on(due, day) }
-  }
-
-  if due < limit { is_reached_on_a_day(crews, due, limit - 1) }
 }

@@ -71,12 +71,8 @@ pub proof fn any_mix_is_accepted(crews: Crews, round: Round, span: Span, answere
       and offers_for(crews, round, dues) returns offers
       and takes_up(crews, round, offers, answered) {
     prove every stretch: Span {
-      if stretch.encloses(crews, round, span)
-          and stretch.is_orderly(crews, round)
-          and stretch.waits_on(crews, round, dues) {
-        stretch.encloses(crews, answered, span)
-          and stretch.is_orderly(crews, answered)
-          and stretch.waits_on(crews, answered, [])
+      if stretch.is_settled_except(crews, round, span, dues) {
+        stretch.is_settled_except(crews, answered, span, [])
       }
     } by {
       answers_settle(crews, round, span, stretch, dues, offers, answered)

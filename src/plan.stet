@@ -1,4 +1,6 @@
 // Expands a round into the trips that its crew makes.
+part proofs/plan
+
 import ./crews { Crews, is_reached_on_a_day }
 import ./days { Day }
 import ./rounds { Round }
@@ -79,6 +81,18 @@ pub spec fn Span.waits_on(self, crews: Crews, round: Round, dues: [Day]) -> Bool
     and every due in @first..=@last {
       if round.is_undecided(crews, due) { dues.has(due) }
     }
+}
+
+// Whether the answers for `dues` are all that the span's calendar lacks. This stretch has every
+// pickup that can matter to the span, their trips are in order, and no others wait for the clerk.
+pub spec fn Span.is_settled_except(
+  self,
+  crews: Crews,
+  round: Round,
+  span: Span,
+  dues: [Day],
+) -> Bool {
+  @encloses(crews, round, span) and @is_orderly(crews, round) and @waits_on(crews, round, dues)
 }
 
 // Returns the first and last pickups that can matter to a span.
@@ -168,11 +182,6 @@ pub fn trips_around(crews: Crews, round: Round, span: Span) -> List<Trip> {
     }
   }
 
-  // The clerk is only asked about a real clash, and only a move can be refused.
-  claim if fails Problem.undecided(dues) {
-    dues.size > 0 and every due in dues { round.is_undecided(crews, due) }
-  }
-
   // A clash isn't asked about once a later pickup with no clash is collected before the span.
   claim if fails Problem.undecided(dues) and round.choices_fit(crews) {
     every later: Day {
@@ -182,33 +191,22 @@ pub fn trips_around(crews: Crews, round: Round, span: Span) -> List<Trip> {
     }
   }
 
-  // All of the questions come at once, and only when nothing else is in the way.
+  // The clerk is only asked about real clashes, all at once, and when nothing else is in the way.
   claim if fails Problem.undecided(dues) {
-    any stretch: Span {
-      stretch.encloses(crews, round, span)
-        and stretch.is_orderly(crews, round)
-        and stretch.waits_on(crews, round, dues)
-    }
+    dues.size > 0 and any stretch: Span { stretch.is_settled_except(crews, round, span, dues) }
   }
 
   // There are no trips while a clash that can matter waits for the clerk.
   claim if succeeds {
-    any stretch: Span {
-      stretch.encloses(crews, round, span)
-        and stretch.is_orderly(crews, round)
-        and stretch.waits_on(crews, round, [])
-    }
+    any stretch: Span { stretch.is_settled_except(crews, round, span, []) }
   }
 
   // Nothing that's further away holds the span up.
   claim every stretch: Span {
-    if stretch.encloses(crews, round, span)
-        and stretch.is_orderly(crews, round)
-        and stretch.waits_on(crews, round, []) {
-      succeeds
-    }
+    if stretch.is_settled_except(crews, round, span, []) { succeeds }
   }
 
+  // Only a move can be refused, and only for a day off or for being out of order.
   claim if fails Problem.day_off(trip) {
     round.has_fate(crews, trip.due, :moved(trip.day)) and not crews.can_collect_on(trip.day)
   }
@@ -226,38 +224,9 @@ pub fn trips_around(crews: Crews, round: Round, span: Span) -> List<Trip> {
   var trips = List<Trip>(), undecided = List<Day>(), first_due = around.first, due = around.first
   while due <= around.last {
     invariant round.is_due(due) and round.is_due(first_due) and around.first <= first_due <= due
-    invariant every trip in trips { trip.due + round.period() <= first_due }
-    invariant every trip in trips {
-      crews.can_collect_on(trip.day) and round.goes_out(crews, trip.due, trip.day)
-    }
-
-    invariant every done in around.first..first_due {
-      if round.is_due(done) { collects(trips, done) }
-    }
-
-    invariant every trip in trips { trip.first_due <= trip.due }
-    invariant every trip in trips { around.first <= trip.due <= around.last }
-
-    // Each pickup so far that goes out has its trip.
-    invariant every done in around.first..due {
-      every day: Day {
-        if round.goes_out(crews, done, day) {
-          any trip in trips { trip.due == done and trip.day == day }
-        }
-      }
-    }
-
-    // Each one that waits for the clerk will be asked about.
-    invariant every done in around.first..due {
-      if round.is_undecided(crews, done) { undecided.has(done) }
-    }
-
-    invariant if undecided.is_empty() {
-      (every trip in trips { follows_rules(crews, round, trip) })
-        and every waiting in first_due..due {
-          if round.is_due(waiting) { round.has_fate(crews, waiting, :combined) }
-        }
-    }
+    invariant are_trips_before(crews, round, around, first_due, trips)
+    invariant is_none_missed_before(crews, round, around, due, trips, undecided)
+    invariant if undecided.is_empty() { are_rules_kept(crews, round, trips, first_due, due) }
 
     match round.fate(crews, due) {
       :by_rule(day) | :moved(day) => {
@@ -322,73 +291,5 @@ pub proof fn clash_that_matters_is_asked(
     } by {
       shown_is_enclosed(crews, round, answered, span, stretch, trips, due)
     }
-  }
-}
-
-// No pickup can be carried past one that has no clash.
-proof fn shown_is_enclosed(
-  crews: Crews,
-  round: Round,
-  answered: Round,
-  span: Span,
-  ends: Span,
-  trips: [Trip],
-  due: Day,
-) {
-  require ends.encloses(crews, round, span)
-  require answered.rhythm == round.rhythm, answered.anchor == round.anchor
-  require any stretch: Span {
-    stretch.encloses(crews, answered, span) and stretch.is_orderly(crews, answered)
-  }
-
-  require every trip in trips { follows_rules(crews, answered, trip) }
-  require is_shown(span, trips, due)
-
-  claim ends.first <= due <= ends.last
-
-  prove every day in ends.first..span.first {
-    if round.has_fate(crews, ends.first, :by_rule(day)) {
-      answered.goes_out(crews, ends.first, day)
-    }
-  }
-
-  is_reached_on_a_day(crews, ends.last, ends.last + answered.period())
-  prove every trip in trips {
-    if ends.last < trip.due {
-      any day in ends.last..trip.due { answered.goes_out(crews, ends.last, day) }
-    }
-  }
-
-  prove every trip in trips {
-    if span.first <= trip.day <= span.last { ends.first < trip.due < ends.last }
-  }
-}
-
-proof fn trips_show_order(crews: Crews, round: Round, around: Span, trips: [Trip]) {
-  require are_in_order(trips)
-  require every trip in trips {
-    trip.first_due <= trip.due and crews.can_collect_on(trip.day)
-  }
-
-  require every due in around.first..=around.last {
-    every day: Day {
-      if round.goes_out(crews, due, day) {
-        any trip in trips { trip.due == due and trip.day == day }
-      }
-    }
-  }
-
-  claim around.is_orderly(crews, round)
-}
-
-// A move into the span from before `later` would be out of order, so there is none.
-proof fn could_start_later(crews: Crews, round: Round, span: Span, around: Span, later: Day) {
-  require around.encloses(crews, round, span), around.is_orderly(crews, round)
-  require round.choices_fit(crews), round.is_done_before(crews, later, span.first)
-
-  claim Span { first: later, last: around.last }.encloses(crews, round, span)
-
-  prove every due, choice in round.choices {
-    if choice is :move(day) { round.goes_out(crews, due, day) }
   }
 }

@@ -113,13 +113,10 @@ proof fn answers_settle(
   offers: [Offer],
   answered: Round,
 ) {
-  require stretch.encloses(crews, round, span), stretch.is_orderly(crews, round)
-  require stretch.waits_on(crews, round, dues)
+  require stretch.is_settled_except(crews, round, span, dues)
   require are_sound(crews, round, dues, offers), takes_up(crews, round, offers, answered)
 
-  claim stretch.encloses(crews, answered, span)
-  claim stretch.waits_on(crews, answered, [])
-  claim stretch.is_orderly(crews, answered)
+  claim stretch.is_settled_except(crews, answered, span, [])
 
   prove every offer in offers {
     surrounds(stretch, crews, round, offer.due) and round.is_undecided(crews, offer.due)
