@@ -7,8 +7,8 @@ import ./command { with_files }
 import ./printout { read_calendars }
 import ./towns { Answers, Route, Town, new_year, plus, spelled, weekday_name }
 
-// What a resident reads on one round's calendar.
-data Page {
+// What a resident reads on one round's calendar, however many pages it takes.
+data Calendar {
   title: Text,
   summary: Text,
   dates: List<Text>,  // such as "2027-01-19 Tu <>", with the column's heading and the brackets
@@ -17,10 +17,10 @@ data Page {
   extras: List<Text>,
 }
 
-fn read_page(printed: Str, year: Int) -> Page {
+fn read_calendar(printed: Str, year: Int) -> Calendar {
   (body, extras) = printed.cut_text("\nExtra pickups\n")
   blocks = body.split_text("\n\n").list()
-  [heading, key, .., moved] = blocks else panic("a page has a heading, a key and notes")
+  [heading, key, .., moved] = blocks else panic("a calendar has a heading, a key and notes")
   [title, summary] = heading.lines() else panic("a heading has two lines")
   var dates = List<Text>()
   for pair in blocks[2..blocks.size - 1] {
@@ -30,7 +30,7 @@ fn read_page(printed: Str, year: Int) -> Page {
   }
 
   notes = moved.replace("\n      ", " ")
-  Page {
+  Calendar {
     title,
     summary,
     dates,
@@ -102,7 +102,7 @@ fn expected_note(town: Town, route: Route, pickup: Pickup, year: Int) -> Text {
   "{spelled(pickup.due, year)} -> {spelled(pickup.day, year)}: {reason}"
 }
 
-fn expected_page(town: Town, route: Route, collected: [Pickup], year: Int) -> Page {
+fn expected_calendar(town: Town, route: Route, collected: [Pickup], year: Int) -> Calendar {
   var brackets = Map<Date, Text>(), notes = List<Text>()
   for pickup in collected {
     is_usual = pickup.due == pickup.trip_due and pickup.due == pickup.day
@@ -124,7 +124,7 @@ fn expected_page(town: Town, route: Route, collected: [Pickup], year: Int) -> Pa
   if not extras.is_empty() { key += `    {  } extra pickup` }
   often = if route.period == 14 { "Every other" } else { "Every" }
   notes.insert(0, if notes.is_empty() { "No pickups are moved." } else { "Moved pickups" })
-  Page {
+  Calendar {
     title: "{route.name}, {year}",
     summary: "{often} {weekday_name(route.anchor)}, {count} collection days in all",
     dates: new_year(year).through(plus(new_year(year + 1), -1)).map(date => {
@@ -155,12 +155,12 @@ test "two years' printed calendars agree with a model" (town: Town, moves: u8) w
       expect collected.all(pickup => town.is_open(pickup.day))
       expect not town.extra_days(route).any(date => collected.any(pickup => pickup.day == date))
       for year, calendars in printed {
-        page = read_page(calendars[at], year)
-        expected = expected_page(town, route, collected, year)
-        expect (page.title, page.summary) == (expected.title, expected.summary)
-        expect page.notes == expected.notes
-        expect page.dates == expected.dates
-        expect (page.key, page.extras) == (expected.key, expected.extras)
+        calendar = read_calendar(calendars[at], year)
+        expected = expected_calendar(town, route, collected, year)
+        expect (calendar.title, calendar.summary) == (expected.title, expected.summary)
+        expect calendar.notes == expected.notes
+        expect calendar.dates == expected.dates
+        expect (calendar.key, calendar.extras) == (expected.key, expected.extras)
       }
     }
   })

@@ -41,12 +41,12 @@ table Filler       | text: Str {
   indented_comment | "\t#\tcopied from the council's \u{200e}list"
 }
 
-test "no line is lost, however the ones before it end" (extras: List<(u8, Filler, Ending)>) {
+test "no line is lost, however the ones before it end" (fillers: List<(u8, Filler, Ending)>) {
   wanted = "{one_clash}\ntown: Elm\nweek starts: Sun\ncombine Trash: 2027-01-18"
   lines = wanted.lines()
   var text = ""
   for at, line in lines {
-    for (place, filler, ending) in extras {
+    for (place, filler, ending) in fillers {
       if Int(place) % lines.size == at { text += "{filler.text}{ending.text}" }
     }
 
@@ -55,7 +55,7 @@ test "no line is lost, however the ones before it end" (extras: List<(u8, Filler
 
   schedule = Schedule.parse(text) catch e {
     expect e.message == "the line has a control character in it"
-    expect extras.any(extra => extra.2 is not :lf | :cr_lf)
+    expect fillers.any(((_, _, ending)) => ending is not :lf | :cr_lf)
     return
   }
 

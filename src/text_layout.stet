@@ -11,6 +11,15 @@ const gutter = "    "
 const note_width = 74.0
 const page_lines = 64
 
+// Before its lists, a first page has at most 2 + 57 lines. "No pickups are moved." and the blank
+// line above it make 61, so that much always fits, and only the lists ever need another page.
+const max_top_lines = 2  // the town's name, if there is one, and the title
+const max_year_lines = intro_lines + month_pairs * max_pair_lines
+
+const intro_lines = 3  // the summary, a blank line and the key
+const month_pairs = 6
+const max_pair_lines = 9  // a blank line, the months' names, the weekdays and up to six weeks
+
 type Lines = List<Text>
 
 pub fn calendars(town: Text?, year: Year, sheets: [Sheet]) -> Text {
@@ -59,7 +68,7 @@ spec fn are_continued(before: [Lines], top: Lines, pages: [Lines]) -> Bool {
 // Adds a list's entries to the last page, and then to as many new ones as they need. Each of those
 // begins with `top`. The heading is only ever added along with an entry, so it's never left behind.
 fn add_list(edit pages: List<Lines>, top: Lines, heading: Str, entries: [Lines]) {
-  require pages.size > 0, top.size <= 2
+  require pages.size > 0, top.size <= max_top_lines
 
   claim are_continued(old pages, top, pages)
 
@@ -67,7 +76,7 @@ fn add_list(edit pages: List<Lines>, top: Lines, heading: Str, entries: [Lines])
   room = page_lines - top.size - opening.size
   var lead = opening
   for entry in entries {
-    invariant are_continued(old pages, top, pages) and lead.size <= 2
+    invariant are_continued(old pages, top, pages) and lead.size <= opening.size
 
     // An entry is one piece, unless it's too long for a page of its own.
     for piece in entry.chunks(room) {
@@ -86,7 +95,7 @@ fn add_list(edit pages: List<Lines>, top: Lines, heading: Str, entries: [Lines])
 
 // Returns the summary, the key and the month grids.
 fn year_lines(year: Year, sheet: Sheet) -> Lines {
-  claim result.size <= 3 + 6 * 9
+  claim result.size <= max_year_lines
 
   var lines = Lines()
   lines.push(sheet.summary)
@@ -95,7 +104,7 @@ fn year_lines(year: Year, sheet: Sheet) -> Lines {
   lines.push("[  ] pickup    <  > moved pickup    (  ) holiday{extra_key}")
 
   for pair in year.months.chunks(2) {
-    invariant lines.size + 9 * _rest.remaining().size <= 3 + 6 * 9
+    invariant lines.size + max_pair_lines * _rest.remaining().size <= max_year_lines
 
     left = month_lines(pair[0], sheet)
     right = month_lines(pair[1], sheet)
@@ -108,6 +117,7 @@ fn year_lines(year: Year, sheet: Sheet) -> Lines {
   lines
 }
 
+// Returns the month's name, the weekdays, and a line for each week.
 fn month_lines(month: Month, sheet: Sheet) -> Lines {
   claim result.size == 2 + month.grid.weeks.size
 
