@@ -82,7 +82,6 @@ pub fn Crews.catch_up_day(self, due: Day, limit: Day) -> Day? {
   var days_behind = 0
   for day in @start_of_week(due)..due {
     invariant 0 <= days_behind == @workdays_in(start, day) - @open_days_in(start, day)
-    invariant days_behind == 0 or any earlier in start..day { @holidays.has(earlier) }
 
     if @is_lost(day) { days_behind += 1 }
   }

@@ -225,6 +225,8 @@ pub fn trips_around(crews: Crews, round: Round, span: Span) -> List<Trip> {
   while due <= around.last {
     invariant round.is_due(due) and round.is_due(first_due) and around.first <= first_due <= due
     invariant are_trips_before(crews, round, around, first_due, trips)
+
+    // Each pickup so far has its trip, will be asked about, or is combined with a later one.
     invariant is_none_missed_before(crews, round, around, due, trips, undecided)
     invariant if undecided.is_empty() { are_rules_kept(crews, round, trips, first_due, due) }
 

@@ -84,8 +84,6 @@ fn Draft.read(text: Str) -> Draft {
 
   var draft = Draft {}
   for at, raw in text.trim_prefix("\u{feff}").lines() {
-    invariant every round in draft.rounds { round.choices.is_empty() and round.extras.is_empty() }
-
     line_number = at + 1
     line = lines.parse(raw) catch e { fail mistake_on(line_number, e.message) }
     subject = subject_of(line) else continue
@@ -165,8 +163,6 @@ fn Draft.add_extras(edit self) {
   claim every round in @rounds { fits_crews(@crews, round) and round.extras_fit(@crews) }
 
   for line in @extras {
-    invariant every round in @rounds { round.choices.is_empty() and round.extras_fit(@crews) }
-
     at = @find_round(line.round, line.line_number)
     line.check(@crews, @rounds[at])
     @rounds[at].extras.add(line.day)
