@@ -51,10 +51,10 @@ None.
   calendars. A `move` line for another clash is only checked if it's a move into YEAR.
 - The day that's offered for a move is the free one nearest the usual day, and the earlier of two.
   A day isn't free if the round has an extra pickup on it, and a range names it as an exception.
-  Pickups between the same two trips are served in order: each one's range stops at its offered day,
-  and the days after that go to the next. One that's left with none gets no `move` line, but is told
-  of the last day that the others took, and what it depends on. "No working day left" means that no
-  move would be accepted.
+  Pickups between the same two trips are served in order: each range but the last stops at its
+  offered day, and leaves the later days to the next pickup. One that's left with none gets no `move`
+  line, but is told of the last day that the others took, and what it depends on. "No working day
+  left" means that no move would be accepted.
 
 ### Calendars
 - A pickup that crosses New Year is marked and counted only on the calendar of the year in which
